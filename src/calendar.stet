@@ -1,0 +1,152 @@
+// When banks are open, and the searches for a day on which several countries' banks all are.
+import time { Date }
+import ./dates { NoDate, next_day, previous_day }
+
+pub table Weekday | number: Int {
+  mon             | 1
+  tue             | 2
+  wed             | 3
+  thu             | 4
+  fri             | 5
+  sat             | 6
+  sun             | 7
+}
+
+// The days from `first` to `last`, including both.
+pub data Period { first: Date, last: Date } where first <= last, "must not end before it begins"
+
+pub data Calendar {
+  name: Text,
+  covers: Period,  // The days for which the list of holidays is complete.
+  weekend: List<Weekday>,
+  holidays: Frozen<Map<Date, Text>>,  // Their names. Every pair that uses the calendar shares this.
+}
+
+pub fn Calendar.knows(self, date: Date) -> Bool { @covers.first <= date <= @covers.last }
+
+pub fn Calendar.is_weekend(self, date: Date) -> Bool {
+  @weekend.any(day => day.number == date.weekday())
+}
+
+// A day that the calendar doesn't cover might be a holiday, so it never counts as open.
+pub fn Calendar.is_open(self, date: Date) -> Bool {
+  @knows(date) and not @is_weekend(date) and not @holidays.has(date)
+}
+
+pub spec fn all_open(calendars: [Calendar], date: Date) -> Bool {
+  every calendar in calendars { calendar.is_open(date) }
+}
+
+pub spec fn all_know(calendars: [Calendar], date: Date) -> Bool {
+  every calendar in calendars { calendar.knows(date) }
+}
+
+// Whether `date` is the first day, from `start` on, that's open in all the calendars.
+pub spec fn is_first_open(calendars: [Calendar], start: Date, date: Date) -> Bool {
+  start <= date and all_open(calendars, date) and every day: Date {
+    if start <= day < date { not all_open(calendars, day) }
+  }
+}
+
+// Fails if a calendar doesn't cover the date, so that no search steps over a day that may be open.
+pub fn can_settle(calendars: [Calendar], date: Date) -> Bool {
+  claim succeeds == all_know(calendars, date)
+  claim if succeeds { result == all_open(calendars, date) }
+
+  if calendars.first_where(calendar => not calendar.knows(date)) is some(short) {
+    fail NoDate.not_covered(short.name, date)
+  }
+
+  calendars.all(calendar => calendar.is_open(date))
+}
+
+pub fn first_open_from(calendars: [Calendar], start: Date) -> Date {
+  claim if succeeds { is_first_open(calendars, start, result) }
+  claim if fails and all_know(calendars, start) {
+    every day: Date {
+      if day >= start { not all_open(calendars, day) }
+    }
+  }
+
+  var date = start
+  while not can_settle(calendars, date) {
+    invariant start <= date
+    invariant every day: Date {
+      if start <= day < date { not all_open(calendars, day) }
+    }
+
+    date = next_day(date)
+  }
+
+  date
+}
+
+pub fn first_open_in(calendars: [Calendar], period: Period) -> Date? {
+  claim if succeeds and result is some(found) {
+    is_first_open(calendars, period.first, found) and found <= period.last
+  }
+
+  claim if succeeds and result is none {
+    every day: Date {
+      if period.first <= day <= period.last { not all_open(calendars, day) }
+    }
+  }
+
+  var date = period.first
+  while not can_settle(calendars, date) {
+    invariant period.first <= date <= period.last
+    invariant every day: Date {
+      if period.first <= day < date { not all_open(calendars, day) }
+    }
+
+    if date == period.last { return none }
+    date = next_day(date)
+  }
+
+  date
+}
+
+pub fn last_open_in(calendars: [Calendar], period: Period) -> Date? {
+  claim if succeeds and result is some(found) {
+    all_open(calendars, found) and period.first <= found <= period.last and every day: Date {
+      if found < day <= period.last { not all_open(calendars, day) }
+    }
+  }
+
+  claim if succeeds and result is none {
+    every day: Date {
+      if period.first <= day <= period.last { not all_open(calendars, day) }
+    }
+  }
+
+  var date = period.last
+  while not can_settle(calendars, date) {
+    invariant period.first <= date <= period.last
+    invariant every day: Date {
+      if date < day <= period.last { not all_open(calendars, day) }
+    }
+
+    if date == period.first { return none }
+    date = previous_day(date)
+  }
+
+  date
+}
+
+// One calendar's banks being shut on one day.
+pub data Closure {
+  date: Date,
+  calendar: Text,
+  holiday: Text?,  // The holiday's name, or none for a weekend.
+}
+
+// A holiday that falls on a weekend moves nothing, so it's reported as the weekend.
+pub fn Calendar.closure(self, date: Date) -> Closure? {
+  if @is_weekend(date) { return Closure { date, calendar: @name, holiday: none } }
+  Closure { date, calendar: @name, holiday: try @holidays.get(date) }
+}
+
+// Lists the closures from `first` to `last`, including both, in order of date.
+pub fn closures(calendars: [Calendar], first: Date, last: Date) -> List<Closure> {
+  first.through(last).flat_map(date => calendars.filter_map(calendar => calendar.closure(date)))
+}

@@ -1,0 +1,64 @@
+// Date arithmetic that fails, instead of clamping, at the ends of the years 0 to 9999.
+import time { Date }
+
+// Why a term has no settlement date.
+pub type NoDate =
+  | closed(Date)                  // The term can only settle on this day.
+  | month_closed(time.YearMonth)  // The term can only settle in this month.
+  // The answer depends on holidays that weren't supplied.
+  | not_covered(calendar: Text, date: Date)
+  | out_of_range
+
+pub NoDate is Shown {
+  fn text(self) -> Text {
+    match self {
+      :closed(date) => "banks are closed on {date}"
+      :month_closed(month) => "no day of {month} is open in every calendar"
+      :not_covered(calendar, date) => "the {calendar} calendar doesn't cover {date}"
+      :out_of_range => "it needs a date outside the years 0 to 9999"
+    }
+  }
+}
+
+// Numbers the months, so that neighboring months differ by one.
+pub spec fn month_number(date: Date) -> Int { date.year * 12 + date.month }
+
+pub fn add_days(date: Date, days: Int) -> Date {
+  claim if succeeds { result.day_number() == date.day_number() + days }
+  claim if succeeds {
+    (result > date) == (days > 0) and (result < date) == (days < 0)
+  }
+
+  date.plus_days(days) else fail NoDate.out_of_range
+}
+
+// If the new month is too short for the date's day, this gives its last day.
+pub fn add_months(date: Date, months: Int) -> Date {
+  claim if succeeds { month_number(result) == month_number(date) + months }
+
+  date.plus_months(months) else fail NoDate.out_of_range
+}
+
+pub fn next_day(date: Date) -> Date {
+  claim if succeeds {
+    every day: Date { (day > date) == (day >= result) }
+  }
+
+  claim if fails {
+    every day: Date { day <= date }
+  }
+
+  add_days(date, 1)
+}
+
+pub fn previous_day(date: Date) -> Date {
+  claim if succeeds {
+    every day: Date { (day < date) == (day <= result) }
+  }
+
+  claim if fails {
+    every day: Date { day >= date }
+  }
+
+  add_days(date, -1)
+}
