@@ -1,6 +1,7 @@
 // Values that several modules' tests are built from.
 import time { Date }
 import ./calendar { Calendar, Closure, Period, Weekday }
+import ./pair { Currency, Pair }
 
 pub fn day(text: Str) -> Date { Date.parse(text) else panic("a test's date is valid") }
 
@@ -17,4 +18,16 @@ pub fn calendar_of(name: Str, holidays: [Str], weekend: List<Weekday> = [:sat, :
 // Lists the holidays among the closures, each as in "2027-01-18 USD".
 pub fn holidays_in(closures: [Closure]) -> List<Text> {
   closures.filter(each => each.holiday is not none).map(each => "{each.date} {each.calendar}")
+}
+
+pub fn pair_of(base: Calendar, quote: Calendar, delays: (Size, Size) = (2, 2)) -> Pair {
+  Pair {
+    base: Currency { calendar: base, delay: delays.0 },
+    quote: Currency { calendar: quote, delay: delays.1 },
+  }
+}
+
+// As in the market, the euro needs two open days and the dollar only one.
+pub fn eur_usd(eur: [Str] = [], usd: [Str] = []) -> Pair {
+  pair_of(calendar_of("EUR", eur), calendar_of("USD", usd), (2, 1))
 }

@@ -1,0 +1,40 @@
+// A currency pair, with the calendars and conventions that decide its dates.
+import time { Date }
+import ./calendar { Calendar, all_open }
+
+// One of a pair's two currencies. Its calendar has its name.
+pub data Currency {
+  calendar: Calendar,
+  delay: Size,  // How many of its own open days it needs between the trade date and spot.
+}
+
+pub data Pair {
+  base: Currency,
+  quote: Currency,
+  also_open: List<Calendar> = [],  // Others that have to be open, as USD's is for most crosses.
+}
+
+pub fn Pair.name(self) -> Text { "{@base.calendar.name}/{@quote.calendar.name}" }
+
+// Whether the date is a working day in every calendar that the pair requires. This is spelled out
+// from the desk's data, so that a slip in `is_open` or `calendars` can't change it too.
+pub spec fn Pair.is_open(self, date: Date) -> Bool {
+  is_working_day(@base.calendar, date)
+    and is_working_day(@quote.calendar, date)
+    and every other in @also_open { is_working_day(other, date) }
+}
+
+pub spec fn is_working_day(calendar: Calendar, date: Date) -> Bool {
+  calendar.covers.first <= date <= calendar.covers.last
+    and calendar.holidays.get(date) is none
+    and every day in calendar.weekend { day.number != date.weekday() }
+}
+
+// The calendars in which each of the pair's settlement dates has to be open.
+pub fn Pair.calendars(self) -> List<Calendar> {
+  claim every date: Date { all_open(result, date) == @is_open(date) }
+
+  var required: List<Calendar> = [@base.calendar, @quote.calendar]
+  required.extend(@also_open)
+  required
+}

@@ -1,0 +1,103 @@
+// The spot date, which is a pair's standard settlement date.
+import time { Date }
+import ./calendar { Calendar, Closure, can_settle, closures }
+import ./dates { add_days, next_day }
+import ./pair { Currency, Pair }
+import ./settlement { Settlement }
+
+// How many days the calendar is open after `trade_date`, up to and including `date`.
+pub spec fn open_days(calendar: Calendar, trade_date: Date, date: Date) -> Int {
+  decreases date.day_number() - trade_date.day_number()
+  claim result >= 0
+
+  if date <= trade_date { return 0 }
+  day_before = date.plus_days(-1) else return 0
+  open_days(calendar, trade_date, day_before) + if calendar.is_open(date) { 1 } else { 0 }
+}
+
+pub spec fn has_had_delay(currency: Currency, trade_date: Date, date: Date) -> Bool {
+  date >= trade_date and open_days(currency.calendar, trade_date, date) >= currency.delay
+}
+
+pub spec fn could_be_spot(pair: Pair, trade_date: Date, date: Date) -> Bool {
+  pair.is_open(date)
+    and has_had_delay(pair.base, trade_date, date)
+    and has_had_delay(pair.quote, trade_date, date)
+}
+
+pub spec fn is_spot(pair: Pair, trade_date: Date, date: Date) -> Bool {
+  could_be_spot(pair, trade_date, date) and every day: Date {
+    if day < date { not could_be_spot(pair, trade_date, day) }
+  }
+}
+
+// Spot is the first day that's open in all the pair's calendars, once each currency has counted off
+// its delay in its own open days.
+pub fn settle(pair: Pair, trade_date: Date) -> Settlement {
+  claim if succeeds { is_spot(pair, trade_date, result.date) }
+
+  base = count_delay(pair.base, trade_date)
+  quote = count_delay(pair.quote, trade_date)
+  rolled = settlement.following(pair.calendars(), max(base.ready, quote.ready))
+  Settlement {
+    date: rolled.date,
+    unadjusted: add_days(trade_date, max(pair.base.delay, pair.quote.delay)),
+    moved_by: held_up_by(base, quote) + rolled.moved_by,
+  }
+}
+
+// The day on which one currency's delay ends, and the days that didn't count toward it.
+data Wait { ready: Date, skipped: List<Closure> }
+
+fn count_delay(currency: Currency, trade_date: Date) -> Wait {
+  claim if succeeds {
+    every day: Date {
+      has_had_delay(currency, trade_date, day) == (day >= result.ready)
+    }
+  }
+
+  own = [currency.calendar]
+  var ready = trade_date, counted = 0, skipped = List<Closure>()
+  while counted < currency.delay {
+    invariant ready >= trade_date
+    invariant open_days(currency.calendar, trade_date, ready) == counted
+      and counted <= currency.delay
+    invariant every day: Date {
+      if day < ready { not has_had_delay(currency, trade_date, day) }
+    }
+
+    ready = next_day(ready)
+    if can_settle(own, ready) { counted += 1 } else { skipped.extend(closures(own, ready, ready)) }
+  }
+
+  prove every day: Date {
+    if day >= ready { has_had_delay(currency, trade_date, day) }
+  } by {
+    open_days_never_fall(currency.calendar, trade_date, ready, day)
+  }
+
+  Wait { ready, skipped }
+}
+
+proof fn open_days_never_fall(calendar: Calendar, trade_date: Date, earlier: Date, later: Date) {
+  decreases later.day_number() - earlier.day_number()
+  claim if earlier <= later {
+    open_days(calendar, trade_date, earlier) <= open_days(calendar, trade_date, later)
+  }
+
+  if earlier < later and later.plus_days(-1) is some(day_before) {
+    open_days_never_fall(calendar, trade_date, earlier, day_before)
+  }
+}
+
+// Only the currency that's ready last holds up spot. In a tie, one currency's holidays made no
+// difference if the other took just as long without any.
+fn held_up_by(base: Wait, quote: Wait) -> List<Closure> {
+  if base.ready > quote.ready { return base.skipped }
+  if quote.ready > base.ready { return quote.skipped }
+  if not base.met_holiday() { return base.skipped }
+  if not quote.met_holiday() { return quote.skipped }
+  (base.skipped + quote.skipped).sorted_by(closure => closure.date)
+}
+
+fn Wait.met_holiday(self) -> Bool { @skipped.any(closure => closure.holiday is not none) }

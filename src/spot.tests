@@ -1,0 +1,50 @@
+import ./samples { calendar_of, day, eur_usd, holidays_in, pair_of }
+
+// The spot date, followed by the holidays that moved it.
+fn spot_of(pair: Pair, trade_date: Str) -> List<Text> {
+  found = settle(pair, day(trade_date))
+  ["{found.date}"] + holidays_in(found.moved_by)
+}
+
+test "the delay doesn't count weekends" {
+  expect spot_of(eur_usd(), "2027-01-05") == ["2027-01-07"]
+  expect spot_of(eur_usd(), "2027-01-07") == ["2027-01-11"]
+  expect settle(eur_usd(), day("2027-01-07")).odd_days() == 2
+}
+
+test "a US holiday on the next working day holds up the peso, but not the euro" {
+  expect spot_of(eur_usd(usd: ["2027-01-18"]), "2027-01-15") == ["2027-01-19"]
+
+  usd_mxn = pair_of(calendar_of("USD", ["2027-01-18"]), calendar_of("MXN", []))
+  expect spot_of(usd_mxn, "2027-01-15") == ["2027-01-20", "2027-01-18 USD"]
+}
+
+test "spot never falls on a US holiday, even for a cross that only requires USD to be open" {
+  expect spot_of(eur_usd(usd: ["2027-01-18"]), "2027-01-14") == ["2027-01-19", "2027-01-18 USD"]
+
+  direct = pair_of(calendar_of("EUR", []), calendar_of("GBP", []))
+  cross = Pair { ..direct, also_open: [calendar_of("USD", ["2027-01-18"])] }
+  expect spot_of(direct, "2027-01-14") == ["2027-01-18"]
+  expect spot_of(cross, "2027-01-14") == ["2027-01-19", "2027-01-18 USD"]
+  expect spot_of(cross, "2027-01-15") == ["2027-01-19"]
+}
+
+test "each currency counts its delay by itself" {
+  eur_gbp = pair_of(calendar_of("EUR", ["2027-01-06"]), calendar_of("GBP", ["2027-01-05"]))
+  expect spot_of(eur_gbp, "2027-01-04") == ["2027-01-07", "2027-01-05 GBP", "2027-01-06 EUR"]
+}
+
+test "each currency has its own weekend" {
+  usd_sar = pair_of(calendar_of("USD", []), calendar_of("SAR", [], [:fri, :sat]), (1, 2))
+  expect spot_of(usd_sar, each("2027-01-06", "2027-01-07", "2027-01-08")) == ["2027-01-11"]
+}
+
+test "with no delay, spot is the trade date if that's open" {
+  same_day = pair_of(calendar_of("USD", ["2027-01-18"]), calendar_of("CAD", []), (0, 0))
+  expect spot_of(same_day, "2027-01-15") == ["2027-01-15"]
+  expect spot_of(same_day, "2027-01-18") == ["2027-01-19", "2027-01-18 USD"]
+}
+
+test "there's no spot beyond the holiday lists" {
+  expect settle(eur_usd(), day("2028-12-28")) fails :not_covered("EUR", _)
+}
