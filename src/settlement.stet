@@ -1,11 +1,19 @@
 // A settlement date with the reasons for it, and the conventions that move one off a closed day.
 import time { Date }
-import ./calendar { Calendar, Closure, closures, first_open_from, is_first_open }
+import ./calendar { Calendar, Closure, Period, all_open, closures, is_first_open }
+import ./dates { NoDate, month_number }
 
 pub data Settlement {
   date: Date,
   unadjusted: Date,  // Where the term would end by the plain calendar, if banks never closed.
   moved_by: List<Closure>,
+  month_rule: MonthRule? = none,
+}
+
+// Why a date is the last open day of its month.
+pub table MonthRule | label: Str {
+  kept_in_month     | "kept in month"  // The next open day is in a later month.
+  month_end         | "month end"      // Spot is the last open day of its own month.
 }
 
 // How many days longer the term is than by the plain calendar. It's negative if it's shorter.
@@ -15,6 +23,53 @@ pub fn Settlement.odd_days(self) -> Int { time.days_between(@unadjusted, @date) 
 pub fn following(calendars: [Calendar], unadjusted: Date) -> Settlement {
   claim if succeeds { is_first_open(calendars, unadjusted, result.date) }
 
-  date = first_open_from(calendars, unadjusted)
+  date = calendar.first_open_from(calendars, unadjusted)
   Settlement { date, unadjusted, moved_by: closures(calendars, unadjusted, date) }
+}
+
+// Whether `date` is the last day in the month of `target` that's open in all the calendars.
+pub spec fn is_last_open(calendars: [Calendar], target: Date, date: Date) -> Bool {
+  month_number(date) == month_number(target) and all_open(calendars, date) and every day: Date {
+    if day > date and month_number(day) == month_number(target) { not all_open(calendars, day) }
+  }
+}
+
+// The "modified following" convention, which moves back instead if the next open day is in a later
+// month.
+pub fn modified_following(calendars: [Calendar], unadjusted: Date) -> Settlement {
+  claim if succeeds { month_number(result.date) == month_number(unadjusted) }
+  claim if succeeds {
+    is_first_open(calendars, unadjusted, result.date)
+      or result.date < unadjusted and is_last_open(calendars, unadjusted, result.date)
+  }
+
+  rest_of_month = Period { first: unadjusted, last: unadjusted.year_month().last_day() }
+  date = calendar.first_open_in(calendars, rest_of_month)
+    else return Settlement { ..month_end(calendars, unadjusted), month_rule: :kept_in_month }
+
+  Settlement { date, unadjusted, moved_by: closures(calendars, unadjusted, date) }
+}
+
+// The "end of month" convention, which settles on the month's last open day.
+pub fn month_end(calendars: [Calendar], unadjusted: Date) -> Settlement {
+  claim if succeeds { is_last_open(calendars, unadjusted, result.date) }
+
+  month = unadjusted.year_month()
+  period = Period { first: month.first_day(), last: month.last_day() }
+  date = calendar.last_open_in(calendars, period) else fail NoDate.month_closed(month)
+  Settlement {
+    date,
+    unadjusted,
+    moved_by: closures(calendars, date, period.last),
+    month_rule: :month_end,
+  }
+}
+
+// Whether no later day of the date's month is open.
+pub fn ends_month(calendars: [Calendar], date: Date) -> Bool {
+  claim if succeeds and all_open(calendars, date) { result == is_last_open(calendars, date, date) }
+
+  last = date.year_month().last_day()
+  date == last
+    or calendar.first_open_in(calendars, Period { first: dates.next_day(date), last }) is none
 }
