@@ -8,10 +8,16 @@ pub data Currency {
   delay: Size,  // How many of its own open days it needs between the trade date and spot.
 }
 
+// What a term in months does when it ends on a closed day. Both take the next open day, but
+// modified_following takes the previous one instead of leaving the month.
+pub type MonthRoll = following | modified_following
+
 pub data Pair {
   base: Currency,
   quote: Currency,
   also_open: List<Calendar> = [],  // Others that have to be open, as USD's is for most crosses.
+  month_roll: MonthRoll = :modified_following,
+  end_of_month: Bool = true,  // If spot is its month's last open day, so is each term in months.
 }
 
 pub fn Pair.name(self) -> Text { "{@base.calendar.name}/{@quote.calendar.name}" }

@@ -1,0 +1,138 @@
+// Terms such as TOM, 1W and 3M, and the date on which each one settles.
+import time { Date }
+import ./calendar { can_settle }
+import ./dates { NoDate, add_days, add_months, month_number, next_day }
+import ./pair { Pair }
+import ./settlement { Settlement, following }
+
+// No term can be longer than the days in the years 0 to 9999.
+pub type Count = Int where 1 <= it <= 3_652_424
+
+// Days, weeks and months are counted from spot. A year is 12 months.
+pub type Term = today | tomorrow | spot | days(Count) | weeks(Count) | months(Count)
+
+pub Term is Shown {
+  fn text(self) -> Text {
+    match self {
+      :today => "TOD"
+      :tomorrow => "TOM"
+      :spot => "SPOT"
+      :days(1) => "SN"
+      :days(count) => "{count}D"
+      :weeks(count) => "{count}W"
+      :months(count) if count % 12 == 0 => "{count / 12}Y"
+      :months(count) => "{count}M"
+    }
+  }
+}
+
+pub Term is FromText {
+  misfit = "must be TOD, TOM, SPOT, SN or a term such as 10D, 1W, 3M or 1Y"
+
+  fn read(text: Str) -> Term? {
+    word = text.upper_ascii()
+    match word {
+      "TOD" => :today
+      "TOM" => :tomorrow
+      "SPOT" => :spot
+      "SN" => :days(1)
+      else => read_forward(word)
+    }
+  }
+}
+
+fn read_forward(word: [u8]) -> Term? {
+  unit = try word.last()
+  count = try Count.of(try word[..word.size - 1].parse_digits(10))
+  match unit {
+    'D' => :days(count)
+    'W' => :weeks(count)
+    'M' => :months(count)
+    'Y' => :months(try Count.of(12 * count))
+    else => none
+  }
+}
+
+pub const standard_terms: List<Term> = [
+  :today,
+  :tomorrow,
+  :spot,
+  :days(1),
+  :weeks(1),
+  :weeks(2),
+  :weeks(3),
+  :months(1),
+  :months(2),
+  :months(3),
+  :months(4),
+  :months(5),
+  :months(6),
+  :months(9),
+  :months(12),
+]
+
+pub spec fn Term.is_forward(self) -> Bool { self is :days(_) | :weeks(_) | :months(_) }
+
+// Whether the pair's conventions demand that terms in months stay in their target month.
+pub spec fn must_stay_in_month(pair: Pair, spot: Date) -> Bool {
+  pair.month_roll == :modified_following or must_end_month(pair, spot)
+}
+
+pub spec fn must_end_month(pair: Pair, spot: Date) -> Bool {
+  pair.end_of_month and is_month_end(pair, spot)
+}
+
+pub spec fn is_month_end(pair: Pair, date: Date) -> Bool {
+  every day: Date {
+    if day > date and month_number(day) == month_number(date) { not pair.is_open(day) }
+  }
+}
+
+// What must hold of the date that's given for this term.
+pub spec fn Term.allows(self, pair: Pair, trade_date: Date, spot: Date, date: Date) -> Bool {
+  pair.is_open(date) and match self {
+    :today => date == trade_date
+    :tomorrow => is_first_open_after(pair, trade_date, 1, date)
+    :spot => date == spot
+    :days(count) => is_first_open_after(pair, spot, count, date)
+    :weeks(count) => is_first_open_after(pair, spot, 7 * count, date)
+    :months(count) => month_number(date) >= month_number(spot) + count
+      and (if must_stay_in_month(pair, spot) { month_number(date) == month_number(spot) + count })
+      and (if must_end_month(pair, spot) { is_month_end(pair, date) })
+  }
+}
+
+// Whether `date` is at least `days` days after `start`, and no earlier such day is open.
+pub spec fn is_first_open_after(pair: Pair, start: Date, days: Int, date: Date) -> Bool {
+  time.days_between(start, date) >= days and every day: Date {
+    if time.days_between(start, day) >= days and day < date { not pair.is_open(day) }
+  }
+}
+
+pub fn Term.settle(self, pair: Pair, trade_date: Date, spot: Settlement) -> Settlement {
+  proved require pair.is_open(spot.date)
+  claim if succeeds { @allows(pair, trade_date, spot.date, result.date) }
+
+  calendars = pair.calendars()
+  match self {
+    :today => {
+      if not can_settle(calendars, trade_date) { fail NoDate.closed(trade_date) }
+      Settlement { date: trade_date, unadjusted: trade_date, moved_by: [] }
+    }
+    :tomorrow => following(calendars, next_day(trade_date))
+    :spot => spot
+    :days(count) => following(calendars, add_days(spot.date, count))
+    :weeks(count) => following(calendars, add_days(spot.date, 7 * count))
+    :months(count) => {
+      unadjusted = add_months(spot.date, count)
+      if pair.end_of_month and settlement.ends_month(calendars, spot.date) {
+        return settlement.month_end(calendars, unadjusted)
+      }
+
+      match pair.month_roll {
+        :following => following(calendars, unadjusted)
+        :modified_following => settlement.modified_following(calendars, unadjusted)
+      }
+    }
+  }
+}
