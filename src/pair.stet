@@ -1,6 +1,7 @@
 // A currency pair, with the calendars and conventions that decide its dates.
 import time { Date }
 import ./calendar { Calendar, all_open }
+import ./daily_time { DailyTime }
 
 // One of a pair's two currencies. Its calendar has its name.
 pub data Currency {
@@ -12,9 +13,16 @@ pub data Currency {
 // modified_following takes the previous one instead of leaving the month.
 pub type MonthRoll = following | modified_following
 
+// When one trade date ends and the next begins.
+pub data Rollover {
+  at: DailyTime,
+  next_day: Bool = false,  // A trade date lasts into the next local day, as NZD's does until 07:00.
+}
+
 pub data Pair {
   base: Currency,
   quote: Currency,
+  rollover: Rollover,
   also_open: List<Calendar> = [],  // Others that have to be open, as USD's is for most crosses.
   month_roll: MonthRoll = :modified_following,
   end_of_month: Bool = true,  // If spot is its month's last open day, so is each term in months.

@@ -1,9 +1,20 @@
 // Values that several modules' tests are built from.
 import time { Date }
+import tzdata
 import ./calendar { Calendar, Closure, Period, Weekday }
-import ./pair { Currency, Pair }
+import ./daily_time { DailyTime }
+import ./pair { Currency, Pair, Rollover }
 
 pub fn day(text: Str) -> Date { Date.parse(text) else panic("a test's date is valid") }
+
+pub fn moment(text: Str) -> Moment { time.parse(text) else panic("a test's time is valid") }
+
+pub fn daily(clock: Str, zone_name: Str) -> DailyTime {
+  DailyTime {
+    time: time.TimeOfDay.parse(clock) else panic("a test's time of day is valid"),
+    zone: tzdata.load(zone_name) else panic("a test's zone exists"),
+  }
+}
 
 // A calendar that covers 2027 and 2028.
 pub fn calendar_of(name: Str, holidays: [Str], weekend: List<Weekday> = [:sat, :sun]) -> Calendar {
@@ -24,6 +35,7 @@ pub fn pair_of(base: Calendar, quote: Calendar, delays: (Size, Size) = (2, 2)) -
   Pair {
     base: Currency { calendar: base, delay: delays.0 },
     quote: Currency { calendar: quote, delay: delays.1 },
+    rollover: Rollover { at: daily("17:00", "America/New_York") },
   }
 }
 
