@@ -1,0 +1,128 @@
+// The ladder: a table of one pair's settlement dates, as they stand at one moment.
+import time { Date, days_between }
+import ./dates { NoDate }
+import ./pair { Pair }
+import ./settlement { Settlement }
+import ./spot { is_spot }
+import ./term { Term }
+import ./trade_date
+
+pub data Row {
+  term: Term,
+  settlement: Settlement,
+  days_from_spot: Int,      // Negative before spot.
+  days_from_previous: Int,  // From the row above. It's 0 in the first row.
+}
+
+// A term that was asked for, but has no settlement date.
+pub data Omission { term: Term, reason: NoDate }
+
+pub data Ladder {
+  pair: Text,
+  as_of: Moment,
+  trade_date: Date,
+  rolls_at: Moment,  // When the trade date ends, and this ladder is out of date.
+  spot_date: Date,
+  rows: List<Row>,  // In order of date.
+  omitted: List<Omission>,
+}
+
+// The days from the first row's date to the last's.
+pub fn Ladder.span(self) -> Int {
+  claim if counts_add_up(@rows) { result == @rows.sum(row => row.days_from_previous) }
+
+  if @rows.is_empty() { return 0 }
+  days_between(@rows[0].settlement.date, @rows[@rows.size - 1].settlement.date)
+}
+
+// Builds the ladder for deals made at `now`. It always has spot, whether or not that's in `terms`,
+// and fails if spot has no date. Any other term without a date is listed in `omitted`.
+pub fn build(pair: Pair, terms: [Term], now: Moment) -> Ladder {
+  claim if succeeds { is_spot(pair, result.trade_date, result.spot_date) }
+  claim if succeeds { counts_add_up(result.rows) }
+  claim if succeeds {
+    every row in result.rows {
+      row.term.allows(pair, result.trade_date, result.spot_date, row.settlement.date)
+        and row.days_from_spot == days_between(result.spot_date, row.settlement.date)
+    }
+  }
+
+  today = trade_date.at(pair, now)
+  standard = spot.settle(pair, today)
+  var wanted = Set.of(terms), dated = List<Dated>(), omitted = List<Omission>()
+  wanted.add(:spot)
+  for term in wanted {
+    invariant every each in dated {
+      each.term.allows(pair, today, standard.date, each.settlement.date)
+    }
+
+    settlement = term.settle(pair, today, standard) catch reason {
+      omitted.push(Omission { term, reason })
+      continue
+    }
+
+    dated.push(Dated { term, settlement })
+  }
+
+  dated.sort_by(each => (each.settlement.date, each.settlement.unadjusted))
+  Ladder {
+    pair: pair.name(),
+    as_of: now,
+    trade_date: today,
+    rolls_at: trade_date.end_of(pair, today),
+    spot_date: standard.date,
+    rows: count_days(dated, standard.date),
+    omitted,
+  }
+}
+
+data Dated { term: Term, settlement: Settlement }
+
+// Whether the rows are in order, each counts the days from the one above, and the counts add up to
+// the days from the first row to the last.
+pub spec fn counts_add_up(rows: [Row]) -> Bool {
+  last = rows.last() else return true
+  rows.sum(row => row.days_from_previous)
+      == days_between(rows[0].settlement.date, last.settlement.date)
+    and every i in 1..rows.size {
+      0 <= rows[i].days_from_previous
+        and rows[i].days_from_previous
+          == days_between(rows[i - 1].settlement.date, rows[i].settlement.date)
+    }
+}
+
+fn count_days(dated: [Dated], spot_date: Date) -> List<Row> {
+  proved require every i in 1..dated.size {
+    dated[i - 1].settlement.date <= dated[i].settlement.date
+  }
+
+  claim counts_add_up(result)
+  claim result.size == dated.size
+  claim every i, row in result { is_row_for(row, dated[i], spot_date) }
+
+  var rows = List<Row>()
+  for at, each in dated {
+    invariant rows.size == at and counts_add_up(rows)
+    invariant every i, row in rows { is_row_for(row, dated[i], spot_date) }
+
+    date = each.settlement.date
+    rows.push(Row {
+      term: each.term,
+      settlement: each.settlement,
+      days_from_spot: days_between(spot_date, date),
+      days_from_previous: if at == 0 {
+        0
+      } else {
+        days_between(dated[at - 1].settlement.date, date)
+      },
+    })
+  }
+
+  rows
+}
+
+spec fn is_row_for(row: Row, dated: Dated, spot_date: Date) -> Bool {
+  row.term == dated.term
+    and row.settlement.date == dated.settlement.date
+    and row.days_from_spot == days_between(spot_date, row.settlement.date)
+}

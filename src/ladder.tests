@@ -1,0 +1,50 @@
+import ./samples { calendar_of, day, eur_usd, moment, pair_of }
+
+// Each row's term, date, days from spot and days from the row above.
+fn Ladder.summary(self) -> List<Text> {
+  @rows.map(row => "{row.term} {row.settlement.date} {row.days_from_spot} {row.days_from_previous}")
+}
+
+test "terms are put in order of date, once each, and spot is among them" {
+  terms: List<Term> = [:months(1), :weeks(5), :today, :months(1), :days(31), :tomorrow]
+  ladder = build(eur_usd(), terms, moment("2027-01-07T12:00:00Z"))
+  expect ladder.summary() == [
+    "TOD 2027-01-07 -4 0",
+    "TOM 2027-01-08 -3 1",
+    "SPOT 2027-01-11 0 3",
+    "1M 2027-02-11 31 31",
+    "31D 2027-02-11 31 0",
+    "5W 2027-02-15 35 4",
+  ]
+  expect ladder.span() == 39
+  expect ladder.rolls_at == moment("2027-01-07T22:00:00Z")
+}
+
+test "with no terms, the ladder is just spot" {
+  ladder = build(eur_usd(), [], moment("2027-01-07T12:00:00Z"))
+  expect ladder.summary() == ["SPOT 2027-01-11 0 0"]
+  expect ladder.span() == 0
+}
+
+test "tomorrow comes after spot if the pair has no delay" {
+  pair = pair_of(calendar_of("USD", []), calendar_of("CAD", []), (0, 0))
+  expect build(pair, [:tomorrow], moment("2027-01-07T12:00:00Z")).summary()
+    == ["SPOT 2027-01-07 0 0", "TOM 2027-01-08 1 1"]
+}
+
+test "a term without a date is listed with its reason, and the rest are still given" {
+  ladder = build(
+    eur_usd(usd: ["2027-01-18"]),
+    [:today, :weeks(1), :months(24)],
+    moment("2027-01-18T12:00:00Z"),
+  )
+  expect ladder.summary() == ["SPOT 2027-01-20 0 0", "1W 2027-01-27 7 7"]
+  expect ladder.omitted == [
+    Omission { term: :today, reason: :closed(day("2027-01-18")) },
+    Omission { term: :months(24), reason: :not_covered("EUR", day("2029-01-20")) },
+  ]
+}
+
+test "there's no ladder without a spot date" {
+  expect build(eur_usd(), [:today], moment("2028-12-29T12:00:00Z")) fails :not_covered("EUR", _)
+}
