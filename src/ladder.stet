@@ -1,5 +1,7 @@
 // The ladder: a table of one pair's settlement dates, as they stand at one moment.
 import time { Date, days_between }
+import ./calendar
+import ./cutoff { Cutoff, is_binding }
 import ./dates { NoDate }
 import ./pair { Pair }
 import ./settlement { Settlement }
@@ -12,6 +14,7 @@ pub data Row {
   settlement: Settlement,
   days_from_spot: Int,      // Negative before spot.
   days_from_previous: Int,  // From the row above. It's 0 in the first row.
+  cutoff: Cutoff,           // The earlier of the two currencies' cutoffs on this date.
 }
 
 // A term that was asked for, but has no settlement date.
@@ -23,7 +26,8 @@ pub data Ladder {
   trade_date: Date,
   rolls_at: Moment,  // When the trade date ends, and this ladder is out of date.
   spot_date: Date,
-  rows: List<Row>,  // In order of date.
+  same_day: [Cutoff; 2]?,  // The earlier first. It's none if the trade date isn't open.
+  rows: List<Row>,         // In order of date.
   omitted: List<Omission>,
 }
 
@@ -36,7 +40,8 @@ pub fn Ladder.span(self) -> Int {
 }
 
 // Builds the ladder for deals made at `now`. It always has spot, whether or not that's in `terms`,
-// and fails if spot has no date. Any other term without a date is listed in `omitted`.
+// and fails unless the calendars cover the trade date and spot. Any other term without a date is
+// listed in `omitted`.
 pub fn build(pair: Pair, terms: [Term], now: Moment) -> Ladder {
   claim if succeeds { is_spot(pair, result.trade_date, result.spot_date) }
   claim if succeeds { counts_add_up(result.rows) }
@@ -44,10 +49,20 @@ pub fn build(pair: Pair, terms: [Term], now: Moment) -> Ladder {
     every row in result.rows {
       row.term.allows(pair, result.trade_date, result.spot_date, row.settlement.date)
         and row.days_from_spot == days_between(result.spot_date, row.settlement.date)
+        and is_binding(row.cutoff, pair, row.settlement.date, now)
     }
   }
 
+  claim if succeeds {
+    (result.same_day is not none) == pair.is_open(result.trade_date)
+  }
+
+  claim if succeeds and result.same_day is some(cutoffs) {
+    is_binding(cutoffs[0], pair, result.trade_date, now)
+  }
+
   today = trade_date.at(pair, now)
+  is_open_today = calendar.can_settle(pair.calendars(), today)
   standard = spot.settle(pair, today)
   var wanted = Set.of(terms), dated = List<Dated>(), omitted = List<Omission>()
   wanted.add(:spot)
@@ -71,7 +86,8 @@ pub fn build(pair: Pair, terms: [Term], now: Moment) -> Ladder {
     trade_date: today,
     rolls_at: trade_date.end_of(pair, today),
     spot_date: standard.date,
-    rows: count_days(dated, standard.date),
+    same_day: if is_open_today { cutoff.on(pair, today, now) } else { none },
+    rows: make_rows(dated, pair, standard.date, now),
     omitted,
   }
 }
@@ -91,7 +107,7 @@ pub spec fn counts_add_up(rows: [Row]) -> Bool {
     }
 }
 
-fn count_days(dated: [Dated], spot_date: Date) -> List<Row> {
+fn make_rows(dated: [Dated], pair: Pair, spot_date: Date, now: Moment) -> List<Row> {
   proved require every i in 1..dated.size {
     dated[i - 1].settlement.date <= dated[i].settlement.date
   }
@@ -99,22 +115,22 @@ fn count_days(dated: [Dated], spot_date: Date) -> List<Row> {
   claim counts_add_up(result)
   claim result.size == dated.size
   claim every i, row in result { is_row_for(row, dated[i], spot_date) }
+  claim every row in result { is_binding(row.cutoff, pair, row.settlement.date, now) }
 
   var rows = List<Row>()
   for at, each in dated {
     invariant rows.size == at and counts_add_up(rows)
     invariant every i, row in rows { is_row_for(row, dated[i], spot_date) }
+    invariant every row in rows { is_binding(row.cutoff, pair, row.settlement.date, now) }
 
     date = each.settlement.date
+    previous = if at == 0 { date } else { dated[at - 1].settlement.date }
     rows.push(Row {
       term: each.term,
       settlement: each.settlement,
       days_from_spot: days_between(spot_date, date),
-      days_from_previous: if at == 0 {
-        0
-      } else {
-        days_between(dated[at - 1].settlement.date, date)
-      },
+      days_from_previous: days_between(previous, date),
+      cutoff: cutoff.on(pair, date, now)[0],
     })
   }
 

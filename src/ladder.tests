@@ -48,3 +48,14 @@ test "a term without a date is listed with its reason, and the rest are still gi
 test "there's no ladder without a spot date" {
   expect build(eur_usd(), [:today], moment("2028-12-29T12:00:00Z")) fails :not_covered("EUR", _)
 }
+
+test "each row counts down to its own cutoff" {
+  ladder = build(eur_usd(), [:today, :tomorrow], moment("2027-01-07T21:30:00Z"))
+  expect ladder.rows.map(row => row.cutoff.left) == [:missed, :ample(23.5h), :ample(95.5h)]
+  expect ladder.same_day is some(cutoffs) and cutoffs[0] == ladder.rows[0].cutoff
+}
+
+test "there's no same-day payment when any required calendar is closed" {
+  pair = Pair { ..eur_usd(), also_open: [calendar_of("GBP", ["2027-01-07"])] }
+  expect build(pair, [], moment("2027-01-07T12:00:00Z")).same_day is none
+}

@@ -7,6 +7,8 @@ import ./daily_time { DailyTime }
 pub data Currency {
   calendar: Calendar,
   delay: Size,  // How many of its own open days it needs between the trade date and spot.
+  cutoff: DailyTime,  // A payment has to be made before this time on its settlement date.
+  warning: Duration = 1h,  // The cutoff is approaching once no more than this is left.
 }
 
 // What a term in months does when it ends on a closed day. Both take the next open day, but

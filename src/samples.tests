@@ -32,9 +32,10 @@ pub fn holidays_in(closures: [Closure]) -> List<Text> {
 }
 
 pub fn pair_of(base: Calendar, quote: Calendar, delays: (Size, Size) = (2, 2)) -> Pair {
+  cutoff = daily("16:00", "America/New_York")
   Pair {
-    base: Currency { calendar: base, delay: delays.0 },
-    quote: Currency { calendar: quote, delay: delays.1 },
+    base: Currency { calendar: base, delay: delays.0, cutoff },
+    quote: Currency { calendar: quote, delay: delays.1, cutoff },
     rollover: Rollover { at: daily("17:00", "America/New_York") },
   }
 }
