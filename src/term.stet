@@ -1,6 +1,6 @@
 // Terms such as TOM, 1W and 3M, and the date on which each one settles.
 import time { Date }
-import ./calendar { can_settle }
+import ./calendar { Calendar, can_settle, closures }
 import ./dates { NoDate, add_days, add_months, month_number, next_day }
 import ./pair { Pair }
 import ./settlement { Settlement, following }
@@ -123,16 +123,21 @@ pub fn Term.settle(self, pair: Pair, trade_date: Date, spot: Settlement) -> Sett
     :spot => spot
     :days(count) => following(calendars, add_days(spot.date, count))
     :weeks(count) => following(calendars, add_days(spot.date, 7 * count))
-    :months(count) => {
-      unadjusted = add_months(spot.date, count)
-      if pair.end_of_month and settlement.ends_month(calendars, spot.date) {
-        return settlement.month_end(calendars, unadjusted)
-      }
+    :months(count) => months_after(pair, calendars, spot.date, count)
+  }
+}
 
-      match pair.month_roll {
-        :following => following(calendars, unadjusted)
-        :modified_following => settlement.modified_following(calendars, unadjusted)
-      }
-    }
+fn months_after(pair: Pair, calendars: [Calendar], spot: Date, count: Count) -> Settlement {
+  unadjusted = add_months(spot, count)
+  if pair.end_of_month and settlement.ends_month(calendars, spot) {
+    // The closures that made spot the end of its own month have moved this date too.
+    after_spot = closures(calendars, spot, spot.year_month().last_day())
+    last = settlement.month_end(calendars, unadjusted)
+    return Settlement { ..last, moved_by: after_spot + last.moved_by }
+  }
+
+  match pair.month_roll {
+    :following => following(calendars, unadjusted)
+    :modified_following => settlement.modified_following(calendars, unadjusted)
   }
 }
