@@ -1,0 +1,131 @@
+// Reads the calendars and pairs that a desk supplies, from JSON. README.md describes the file.
+import json { Json }
+import time { Date, TimeOfDay }
+import tzdata
+import ./calendar { Calendar, Period, Weekday }
+import ./daily_time { DailyTime }
+import ./pair { Currency, MonthRoll, Pair, Rollover }
+
+// The pairs, by names such as EUR/USD, in the file's order.
+pub data Desk { pairs: Map<Text, Pair> }
+
+// A mistake in the file. `place` is a path such as calendars.USD.weekend, or "the file".
+pub data Invalid { place: Text, reason: Text }
+
+pub Invalid is Shown {
+  fn text(self) -> Text { "{@place}: {@reason}" }
+}
+
+data DeskFile is Json { calendars: Map<Text, CalendarEntry>, pairs: Map<Text, PairEntry> }
+
+data CalendarEntry {
+  covers: Period,
+  weekend: List<Weekday>,
+  holidays: Map<Date, Text>,
+  cutoff: CutoffEntry?,  // Only a calendar that's traded as a currency needs one.
+}
+
+data CutoffEntry { time: TimeOfDay, zone: Text, warn_minutes: Size = 60 }
+
+data PairEntry {
+  delays: Map<Text, Size>,
+  rollover: RolloverEntry,
+  also_open: List<Text> = [],
+  month_roll: MonthRoll = :modified_following,
+  end_of_month: Bool = true,
+}
+
+data RolloverEntry { time: TimeOfDay, zone: Text, next_day: Bool = false }
+
+// Checks the whole file, so that a mistake shows before anyone asks for the pair that has it.
+pub fn parse(source: [u8]) -> Desk {
+  // Unknown names are refused, since a misspelled convention would quietly take its default.
+  file = json.decode_strict<DeskFile>(source) catch e {
+    fail Invalid {
+      place: if e.path.is_empty() { "the file" } else { e.path },
+      reason: "{e.reason}",
+    }
+  }
+
+  var markets = Map<Text, Market>(), pairs = Map<Text, Pair>()
+  for name, entry in file.calendars { markets[name] = read_market(name, entry) }
+  for name, entry in file.pairs { pairs[name] = read_pair(name, entry, markets) }
+  Desk { pairs }
+}
+
+// A calendar's entry, once it has been checked.
+data Market { calendar: Calendar, cutoff: (DailyTime, Duration)? }
+
+fn read_market(name: Str, entry: CalendarEntry) -> Market {
+  place = "calendars.{name}"
+  if Weekday.all.all(day => entry.weekend.has(day)) {
+    fail Invalid { place: "{place}.weekend", reason: "must leave a day to work on" }
+  }
+
+  // This is likely a mistyped year, which would leave the real holiday looking open.
+  for date, _ in entry.holidays {
+    if not (entry.covers.first <= date <= entry.covers.last) {
+      fail Invalid { place: "{place}.holidays", reason: "{date} is outside the dates in covers" }
+    }
+  }
+
+  calendar = Calendar {
+    name,
+    covers: entry.covers,
+    weekend: entry.weekend,
+    holidays: Frozen.of(entry.holidays),
+  }
+
+  cutoff = entry.cutoff else return Market { calendar, cutoff: none }
+  at = read_daily_time(cutoff.time, cutoff.zone, "{place}.cutoff")
+  Market { calendar, cutoff: (at, 1m * cutoff.warn_minutes) }
+}
+
+fn read_pair(name: Str, entry: PairEntry, markets: Map<Text, Market>) -> Pair {
+  place = "pairs.{name}"
+  (base, some(quote)) = name.cut('/')
+    else fail Invalid { place, reason: "must be named like EUR/USD" }
+  if base == quote {
+    fail Invalid { place, reason: "needs two different currencies" }
+  }
+
+  for currency, _ in entry.delays {
+    if currency != base and currency != quote {
+      fail Invalid {
+        place: "{place}.delays",
+        reason: "{currency} isn't one of the pair's currencies",
+      }
+    }
+  }
+
+  rollover = entry.rollover
+  Pair {
+    base: read_currency(base, entry, markets, place),
+    quote: read_currency(quote, entry, markets, place),
+    rollover: Rollover {
+      at: read_daily_time(rollover.time, rollover.zone, "{place}.rollover"),
+      next_day: rollover.next_day,
+    },
+    also_open: entry.also_open.map(other => find_market(other, markets, place).calendar),
+    month_roll: entry.month_roll,
+    end_of_month: entry.end_of_month,
+  }
+}
+
+fn read_currency(name: Str, entry: PairEntry, markets: Map<Text, Market>, place: Str) -> Currency {
+  market = find_market(name, markets, place)
+  (cutoff, warning) = market.cutoff else fail Invalid { place, reason: "{name} has no cutoff" }
+  delay = entry.delays.get(name)
+    else fail Invalid { place: "{place}.delays", reason: "{name} is needed" }
+  Currency { calendar: market.calendar, delay, cutoff, warning }
+}
+
+fn find_market(name: Str, markets: Map<Text, Market>, place: Str) -> read Market {
+  markets.get(name) else fail Invalid { place, reason: "there's no calendar named {name}" }
+}
+
+fn read_daily_time(clock: TimeOfDay, zone_name: Str, place: Str) -> DailyTime {
+  zone = tzdata.load(zone_name)
+    else fail Invalid { place: "{place}.zone", reason: "there's no time zone named {zone_name}" }
+  DailyTime { time: clock, zone }
+}

@@ -1,0 +1,94 @@
+import ./samples { day, moment }
+
+const small: Str = `
+  {
+    "calendars": {
+      "NZD": {
+        "covers": {"first": "2027-01-01", "last": "2027-12-31"},
+        "weekend": ["sat", "sun"],
+        "holidays": {"2027-02-08": "Waitangi Day"},
+        "cutoff": {"time": "15:00", "zone": "Pacific/Auckland", "warn_minutes": 90}
+      },
+      "SAR": {
+        "covers": {"first": "2027-01-01", "last": "2028-12-31"},
+        "weekend": ["fri", "sat"],
+        "holidays": {},
+        "cutoff": {"time": "13:00", "zone": "Asia/Riyadh"}
+      },
+      "USD": {"covers": {"first": "2027-01-01", "last": "2028-12-31"}, "weekend": [], "holidays": {}}
+    },
+    "pairs": {
+      "NZD/SAR": {
+        "delays": {"SAR": 1, "NZD": 2},
+        "rollover": {"time": "07:00", "zone": "NZ", "next_day": true},
+        "also_open": ["USD"],
+        "month_roll": "following",
+        "end_of_month": false
+      }
+    }
+  }
+  `
+
+test "every setting reaches the pair" {
+  desk = parse(small)
+  pair = desk.pairs.get("NZD/SAR") else panic("the desk has it")
+  today = day("2027-01-07")
+  expect pair.calendars().map(calendar => calendar.name) == ["NZD", "SAR", "USD"]
+  expect pair.base.calendar.covers.last == day("2027-12-31")
+  expect pair.base.calendar.holidays.get(day("2027-02-08")) == "Waitangi Day"
+  expect pair.quote.calendar.weekend == [:fri, :sat]
+  expect pair.base.delay == 2 and pair.quote.delay == 1
+  expect pair.base.warning == 90m and pair.quote.warning == 1h
+  expect pair.base.cutoff.on(today) == moment("2027-01-07T15:00:00+13:00")
+  expect pair.quote.cutoff.on(today) == moment("2027-01-07T13:00:00+03:00")
+  expect pair.rollover.at.on(today) == moment("2027-01-07T07:00:00+13:00")
+  expect pair.rollover.next_day and pair.month_roll == :following and not pair.end_of_month
+}
+
+// What's wrong with the file once `right` has been changed to `wrong`.
+fn mistake(right: Str, wrong: Str) -> Text {
+  _ = parse(small.replace(right, wrong)) catch e { return "{e}" }
+  "nothing"
+}
+
+test "a mistake in a calendar is named" {
+  expect mistake("2027-02-08", "2072-02-08")
+    == "calendars.NZD.holidays: 2072-02-08 is outside the dates in covers"
+  expect mistake(`"fri"`, `"sun", "mon", "tue", "wed", "thu", "fri"`)
+    == "calendars.SAR.weekend: must leave a day to work on"
+  expect mistake("Asia/Riyadh", "Riyadh")
+    == "calendars.SAR.cutoff.zone: there's no time zone named Riyadh"
+}
+
+test "a mistake in a pair is named" {
+  expect mistake("NZD/SAR", "NZDSAR") == "pairs.NZDSAR: must be named like EUR/USD"
+  expect mistake("NZD/SAR", "NZD/NZD") == "pairs.NZD/NZD: needs two different currencies"
+  expect mistake(`["USD"]`, `["GBP"]`) == "pairs.NZD/SAR: there's no calendar named GBP"
+  expect mistake(`"SAR": 1, `, "") == "pairs.NZD/SAR.delays: SAR is needed"
+  expect mistake(`"SAR": 1`, `"USD": 1`)
+    == "pairs.NZD/SAR.delays: USD isn't one of the pair's currencies"
+  expect mistake(`{"time": "13:00", "zone": "Asia/Riyadh"}`, "null")
+    == "pairs.NZD/SAR: SAR has no cutoff"
+}
+
+test "a misspelled, repeated or impossible value is refused" {
+  expect mistake("end_of_month", "end_of_mnoth").starts_with("pairs.NZD/SAR.end_of_mnoth: ")
+  expect mistake("2027-02-08", "2027-02-30").starts_with("calendars.NZD.holidays.2027-02-30: ")
+  expect mistake(`"SAR": 1`, `"SAR": -1`).starts_with("pairs.NZD/SAR.delays.SAR: ")
+  expect mistake("2027-12-31", "2026-12-31")
+    == "calendars.NZD.covers: must not end before it begins"
+  expect mistake(`"USD": {`, `"NZD": {`) == "calendars.NZD: appears twice"
+}
+
+test "a file that isn't JSON is refused" {
+  expect mistake(`"SAR": 1,`, `"SAR": 1`)
+    == "the file: must be JSON, but has a syntax error at line 19, column 27"
+  expect parse([128]) fails Invalid { place: "the file", .. }
+}
+
+test "a damaged file is read or refused, and never panics" (position: u16, new_byte: u8?) {
+  var source = copy small.bytes
+  index = Int(position) % source.size
+  if new_byte is some(byte) { source[index] = byte } else { source.truncate(index) }
+  _ = parse(source) catch e { expect not e.place.is_empty() }
+}
