@@ -1,0 +1,46 @@
+import ./samples { daily, eur_usd, moment }
+
+test "the table shows day counts, odd days, cutoffs and what moved each date" {
+  pair = eur_usd(eur: ["2027-03-29"], usd: ["2027-05-31"])
+  built = ladder.build(
+    pair,
+    [:today, :tomorrow, :weeks(1), :months(2), :months(24)],
+    moment("2027-03-25T19:15:00Z"),
+  )
+  expect text(built) == """
+    EUR/USD at 2027-03-25 19:15:00 UTC
+    Trade date Thu 2027-03-25, rolls in 1h 45m
+    Same-day payment: 45m left (EUR 45m SOON, USD 45m SOON)
+
+    TERM  SETTLES         DAYS  STEP  ODD  CUTOFF        MOVED BY
+    TOD   Thu 2027-03-25    -5     0       EUR 45m SOON
+    TOM   Fri 2027-03-26    -4     1       EUR 1d 0h
+    SPOT  Tue 2027-03-30     0     4   +3  EUR 5d 0h     weekend; EUR EUR holiday (29 Mar)
+    1W    Tue 2027-04-06     7     7       EUR 12d 0h
+    2M    Fri 2027-05-28    59    52   -2  EUR 64d 0h    kept in month; weekend; USD USD holiday (31 May)
+
+    Span: 64 days
+    No 2Y: the EUR calendar doesn't cover 2029-03-30
+
+    """
+}
+
+test "same-day payment is too late once one cutoff is missed, and is none on a holiday" {
+  var pair = eur_usd(usd: ["2027-01-18"])
+  pair.base.cutoff = daily("16:00", "Europe/Berlin")
+  expect same_day_text(ladder.build(pair, [], moment("2027-01-15T15:00:00Z")))
+    == "too late (EUR MISSED, USD 6h 00m)"
+  expect same_day_text(ladder.build(pair, [], moment("2027-01-18T09:00:00Z")))
+    == "none, banks are closed"
+}
+
+test "time left is rounded down" {
+  expect [59.9s, 119s, 3599s, 1h, 86_399s, 49.9h].map(duration_text)
+    == ["59s", "1m", "59m", "1h 00m", "23h 59m", "2d 1h"]
+}
+
+test "a name can't put an escape on the terminal" {
+  var pair = eur_usd()
+  pair.base.calendar.name = "\u{1b}[2J"
+  expect not text(ladder.build(pair, [:months(24)], moment("2027-01-07T12:00:00Z"))).has(0x1b)
+}
