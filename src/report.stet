@@ -28,7 +28,7 @@ pub fn text(ladder: Ladder) -> Text {
   )
   page += line("Same-day payment: {same_day_text(ladder)}")
   page += "\n{unicode.format_table(cells, Column.all.map(column => column.align))}\n"
-  page += line("Span: {ladder.span().with_noun("day", "days")}")
+  page += line("Days from first to last: {ladder.span()}")
   for omission in ladder.omitted { page += line("No {omission.term}: {omission.reason}") }
   page
 }

@@ -19,7 +19,7 @@ test "the table shows day counts, odd days, cutoffs and what moved each date" {
     1W    Tue 2027-04-06     7     7       EUR 12d 0h
     2M    Fri 2027-05-28    59    52   -2  EUR 64d 0h    kept in month; weekend; USD USD holiday (31 May)
 
-    Span: 64 days
+    Days from first to last: 64
     No 2Y: the EUR calendar doesn't cover 2029-03-30
 
     """

@@ -1,0 +1,63 @@
+// These tests run the real main on a simulated machine.
+import server/scenarios { CommandResult, run_command }
+
+const example: Str = embed "../examples/desk.json"
+
+fn with_tool(scene: fn()) {
+  scenarios.run(
+    main,
+    autostart: false,
+    files: [("desk", example), ("bad", `{"calendars": {}}`)],
+    scene,
+  )
+}
+
+fn refusal(exit_code: u8, message: Str) -> CommandResult {
+  CommandResult { exit_code, stderr: "ladder: {message}\n" }
+}
+
+test "prints the terms that are asked for" with scenarios {
+  expected = """
+    EUR/USD at 2027-03-25 14:20:00 UTC
+    Trade date Thu 2027-03-25, rolls in 6h 40m
+    Same-day payment: 40m left (EUR 40m SOON, USD 6h 40m)
+
+    TERM  SETTLES         DAYS  STEP  ODD  CUTOFF        MOVED BY
+    TOD   Thu 2027-03-25    -6     0       EUR 40m SOON
+    SPOT  Wed 2027-03-31     0     6   +4  EUR 5d 23h    weekend; EUR Good Friday (26 Mar); EUR Easter Monday (29 Mar)
+    1W    Wed 2027-04-07     7     7       EUR 12d 23h
+    2M    Fri 2027-05-28    58    51   -3  EUR 63d 23h   month end; weekend; USD Memorial Day (31 May)
+
+    Days from first to last: 64
+    No 2Y: the EUR calendar doesn't cover 2029-03-31
+
+    """
+  with_tool(() => {
+    expect run_command("desk EUR/USD TOD 1W 2M 2Y --at 2027-03-25T14:20:00Z")
+      == CommandResult { stdout: expected }
+  })
+}
+
+test "with no terms, it prints the standard ones" with scenarios {
+  with_tool(() => {
+    lines = run_command("desk USD/CAD --at 2027-01-07T12:00:00Z").stdout
+      .lines()
+      .map(line => "{line.cut(' ').0}")
+    expect lines[4..].join(" ") == "TERM TOD TOM SPOT SN 1W 2W 3W 1M 2M 3M 4M 5M 6M 9M 1Y  Days"
+  })
+}
+
+test "each refusal has its message and exit code" with scenarios {
+  with_tool(() => {
+    expect run_command("desk EUR/USD --at 2030-01-01T00:00:00Z")
+      == refusal(1, "no dates for EUR/USD: the EUR calendar doesn't cover 2030-01-01")
+    expect run_command("desk USD/EUR")
+      == refusal(2, "USD/EUR isn't among the desk's pairs (EUR/USD, GBP/USD, USD/CAD, EUR/GBP)")
+    expect run_command("desk EUR/USD 3Q") == refusal(
+      2,
+      "TERM must be TOD, TOM, SPOT, SN or a term such as 10D, 1W, 3M or 1Y (see --help)",
+    )
+    expect run_command("bad EUR/USD") == refusal(2, "bad: pairs: is needed")
+    expect run_command("gone EUR/USD") == refusal(2, `"gone": no such file or folder`)
+  })
+}

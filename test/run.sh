@@ -1,0 +1,41 @@
+#!/bin/sh
+# Runs the built program, $PROGRAM, on a desk that's larger than any real one: 150 currencies with
+# 100 years of holidays, all 11,175 of their pairs, and a term for every day of 30 years.
+set -eu
+
+awk 'BEGIN {
+  time = "{\"time\": \"17:00\", \"zone\": \"America/New_York\"}"
+  printf "{\"calendars\": {"
+  for (c = 1; c <= 150; c++) {
+    printf "%s\"C%d\": {\"cutoff\": %s, \"weekend\": [\"sat\", \"sun\"],", (c > 1 ? "," : ""), c, time
+    printf "\"covers\": {\"first\": \"2020-01-01\", \"last\": \"2119-12-31\"}, \"holidays\": {"
+    for (m = 0; m < 1200; m++)
+      printf "%s\"%d-%02d-%02d\": \"Feast\"", (m ? "," : ""), 2020 + m / 12, 1 + m % 12, 1 + c % 28
+    print "}}"
+  }
+  printf "}, \"pairs\": {"
+  for (a = 1; a <= 150; a++) for (b = a + 1; b <= 150; b++) {
+    printf "%s\"C%d/C%d\": ", (pairs++ ? "," : ""), a, b
+    printf "{\"delays\": {\"C%d\": 2, \"C%d\": 2}, \"rollover\": %s}\n", a, b, time
+  }
+  print "}}"
+}' > desk.json
+
+"$PROGRAM" desk.json C1/C2 $(seq -f '%gD' 11000) --at 2027-01-07T12:00:00Z > out
+
+# C1 and C2 are closed on the 2nd and 3rd of each month.
+awk '
+  $3 ~ /^[0-9]+-[0-9]+-[0-9]+$/ && NR > 5 {
+    rows++
+    steps += $5
+    if ($2 ~ /Sat|Sun/ || $3 ~ /-0[23]$/) closed++
+  }
+  /^Days from first to last: / { span = $NF }
+  END { print rows, closed + 0, steps, span }
+' out > totals
+echo "11001 0 11000 11000" | diff - totals
+
+# Without --at, the ladder is for the present.
+before=$(date -u +%F)
+"$PROGRAM" desk.json C149/C150 > out
+grep -q -e "^C149/C150 at $before " -e "^C149/C150 at $(date -u +%F) " out
