@@ -53,6 +53,14 @@ pub fn build(pair: Pair, terms: [Term], now: Moment) -> Ladder {
     }
   }
 
+  // Whatever the conventions, no date is in the past, and every forward runs for at least a day.
+  claim if succeeds {
+    every row in result.rows {
+      row.settlement.date >= result.trade_date
+        and (if row.term.is_forward() { row.days_from_spot > 0 })
+    }
+  }
+
   claim if succeeds {
     (result.same_day is not none) == pair.is_open(result.trade_date)
   }
