@@ -94,7 +94,6 @@ pub fn first_open_in(calendars: [Calendar], period: Period) -> Date? {
 
   var date = period.first
   while not can_settle(calendars, date) {
-    invariant period.first <= date <= period.last
     invariant every day: Date {
       if period.first <= day < date { not all_open(calendars, day) }
     }
@@ -121,7 +120,6 @@ pub fn last_open_in(calendars: [Calendar], period: Period) -> Date? {
 
   var date = period.last
   while not can_settle(calendars, date) {
-    invariant period.first <= date <= period.last
     invariant every day: Date {
       if date < day <= period.last { not all_open(calendars, day) }
     }

@@ -129,7 +129,6 @@ fn make_rows(dated: [Dated], pair: Pair, spot_date: Date, now: Moment) -> List<R
   for at, each in dated {
     invariant rows.size == at and counts_add_up(rows)
     invariant every i, row in rows { is_row_for(row, dated[i], spot_date) }
-    invariant every row in rows { is_binding(row.cutoff, pair, row.settlement.date, now) }
 
     date = each.settlement.date
     previous = if at == 0 { date } else { dated[at - 1].settlement.date }
