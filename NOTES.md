@@ -13,3 +13,20 @@
 5. Nothing settles before the trade date, and no forward settles on or before spot.
 6. I'm never told that there's time left to pay once either currency's cutoff has passed.
 7. The holidays shown beside a date are real, and are enough to explain why it moved.
+
+## Other rules
+- On the stroke of a rollover it's the next trade date, and on the stroke of a cutoff it's missed.
+- A holiday can be a trade date. A day that's the weekend for both currencies can't, so a deal after Friday's rollover is Monday's.
+- "Same day" means the trade date, so after the rollover it counts down to the next trade date's cutoffs.
+- A cutoff or rollover time that a change of the clocks skips or repeats takes its earlier reading.
+- Time left is rounded down when it's printed.
+- Calendars in `also_open` apply to every term, including TOD and TOM, but their cutoffs don't count.
+- Terms in days and weeks always roll forward, even into the next month.
+- If the target month is too short for spot's day, the term ends on that month's last day, which isn't counted as odd.
+- `end_of_month` applies under either `month_roll`.
+- For spot, ODD is measured from the trade date plus the longer delay, in plain days.
+- The holidays that moved spot are shown on spot's row only. A holiday on its own calendar's weekend is shown as the weekend.
+- Spot is always in the ladder. A term that's asked for twice appears once, 12M prints as 1Y, and 1D as SN.
+- A term with no date is listed below the table with the reason, and the command still exits with 0.
+- A mistake anywhere in the desk's file refuses all of it. That includes an unknown field, a repeated name or date, a holiday outside `covers` and a weekend of seven days.
+- A pair has to be named exactly as the desk's file has it. Terms may be in either case.
