@@ -22,10 +22,9 @@ pub fn text(ladder: Ladder) -> Text {
   var cells: List<List<Text>> = [headings]
   for row in ladder.rows { cells.push(Column.all.map(column => cell(row, column))) }
 
+  until_rollover = duration_text(ladder.rolls_at - ladder.as_of)
   var page = line("{ladder.pair} at {zone.format("%F %T", ladder.as_of)} UTC")
-  page += line(
-    "Trade date {date_text(ladder.trade_date)}, rolls in {duration_text(ladder.rolls_at - ladder.as_of)}"
-  )
+  page += line("Trade date {date_text(ladder.trade_date)}, rolls in {until_rollover}")
   page += line("Same-day payment: {same_day_text(ladder)}")
   page += "\n{unicode.format_table(cells, Column.all.map(column => column.align))}\n"
   page += line("Days from first to last: {ladder.span()}")
