@@ -1,109 +1,158 @@
-// Compares ladders on random calendars with a plain model, which shares no rule with the library.
-import random
+// Compares the ladders of random deals with a plain model, which shares no rule with the library.
 import time { Date }
-import ./calendar { Calendar, Closure, Period, Weekday }
-import ./ladder
-import ./pair { MonthRoll, Pair }
-import ./samples { day }
+import ./calendar { Calendar, Closure, Weekday }
+import ./daily_time { DailyTime }
+import ./deals { Deal, after }
+import ./ladder { Ladder }
+import ./pair { Currency, Pair }
 import ./term { Term }
 
-type Delay = Int where 0 <= it <= 3
-
-const weekends: List<List<Weekday>> = [[:sat, :sun], [:sat, :sun], [:fri, :sat], [:sun], []]
-const terms: List<Term> = term.standard_terms
-
-fn after(date: Date, days: Int) -> Date { date.plus_days(days) else panic("it's near 2027") }
-
-// Up to a third of the days are holidays, and now and then the banks close for six weeks.
-fn random_calendar(name: Str, edit rng: random.Rng) -> Calendar {
-  covers = Period { first: day("2027-01-01"), last: day("2030-12-31") }
-  percent = rng.below(34)
-  shutdown = rng.below(3000)
-  var holidays = Map<Date, Text>()
-  for offset in 0..900 {
-    if rng.below(100) < percent or shutdown <= offset < shutdown + 42 {
-      holidays[after(covers.first, offset)] = "{name} {offset}"
-    }
-  }
-
-  Calendar {
-    name,
-    covers,
-    weekend: weekends[rng.below(weekends.size)],
-    holidays: Frozen.of(holidays),
-  }
+fn required(pair: Pair) -> List<Calendar> {
+  [pair.base.calendar, pair.quote.calendar] + pair.also_open
 }
 
-data Case {
-  seed: u32,
-  delays: (Delay, Delay),
-  is_cross: Bool,
-  month_roll: MonthRoll,
-  end_of_month: Bool,
-}
-
-// A pair, and a minute of 2027 at which to trade it.
-fn Case.deal(self) -> (Pair, Moment) {
-  var rng = random.new(@seed)
-  base = random_calendar("AAA", edit rng)
-  quote = random_calendar("BBB", edit rng)
-  var pair = samples.pair_of(base, quote, (@delays.0, @delays.1))
-  pair.month_roll = @month_roll
-  pair.end_of_month = @end_of_month
-  if @is_cross { pair.also_open.push(random_calendar("CCC", edit rng)) }
-  (pair, day("2027-01-01").start_of_day() + 1m * rng.below(365 * 24 * 60))
+fn rests(calendar: Calendar, date: Date) -> Bool {
+  calendar.weekend.has(Weekday.all[date.weekday() - 1])
 }
 
 fn works(calendar: Calendar, date: Date) -> Bool {
-  not calendar.holidays.has(date) and not calendar.weekend.has(Weekday.all[date.weekday() - 1])
+  not calendar.holidays.has(date) and not rests(calendar, date)
 }
 
-fn is_ready(calendar: Calendar, delay: Int, trade_date: Date, date: Date) -> Bool {
-  after(trade_date, 1).through(date).count(each => works(calendar, each)) >= delay
+fn is_covered(pair: Pair, date: Date) -> Bool {
+  required(pair).all(each => each.covers.first <= date <= each.covers.last)
 }
 
-// Lists every day that the pair can settle on, and picks each term's date from that list.
-fn model_dates(pair: Pair, trade_date: Date) -> List<Date?> {
-  required = [pair.base.calendar, pair.quote.calendar] + pair.also_open
-  good = trade_date.through(after(trade_date, 700))
-    .filter(date => required.all(each => works(each, date)))
-  spot = good.first_where(
-    date => [pair.base, pair.quote].all(
-      each => is_ready(each.calendar, each.delay, trade_date, date)
-    )
-  ) else panic("some day is open")
-  terms.map(each => match each {
-    :today => good.filter(date => date == trade_date).first()
-    :tomorrow => first_from(good, after(trade_date, 1))
-    :spot => some(spot)
-    :days(count) => first_from(good, after(spot, count))
-    :weeks(count) => first_from(good, after(spot, count * 7))
-    :months(count) => model_month(pair, good, spot, count)
-  })
+// Reads the time by the zone's offsets of two days before and after, and takes the earliest reading
+// that the clocks really show. If they skip it, that's the earlier of the two.
+fn model_moment(daily: DailyTime, date: Date) -> Moment {
+  wall = date.at(daily.time)
+  readings = [-48h, 48h].map(away => wall - 1s * daily.zone.offset_at(wall + away).seconds)
+  shown = readings.filter(reading => reading + 1s * daily.zone.offset_at(reading).seconds == wall)
+  shown.min() else min(readings[0], readings[1])
 }
 
-fn first_from(good: [Date], start: Date) -> Date? { good.first_where(date => date >= start) }
+fn model_rollover(pair: Pair, date: Date) -> Moment {
+  model_moment(pair.rollover.at, after(date, if pair.rollover.next_day { 1 } else { 0 }))
+}
+
+// The trade date follows the latest day that has rolled over, skipping a weekend that both share.
+fn model_trade_date(pair: Pair, now: Moment) -> Date {
+  var date = after(time.date(now), 5)
+  while model_rollover(pair, after(date, -1)) > now { date = after(date, -1) }
+  while rests(pair.base.calendar, date) and rests(pair.quote.calendar, date) {
+    date = after(date, 1)
+  }
+
+  date
+}
+
+fn model_ready(currency: Currency, trade_date: Date) -> Date {
+  working = after(trade_date, 1)
+    .through(after(trade_date, 200))
+    .filter(date => works(currency.calendar, date))
+  ([trade_date] + working)[currency.delay]
+}
+
+// `good` is every day that the pair could settle on, if there were no holidays past the calendars.
+data Model { pair: Pair, trade_date: Date, good: List<Date>, spot: Date }
+
+// There's none unless the calendars cover the trade date and spot.
+fn model_of(deal: Deal) -> Model? {
+  pair = deal.pair
+  trade_date = model_trade_date(pair, deal.now)
+  calendars = required(pair)
+  good = trade_date.through(after(trade_date, 1000))
+    .filter(date => calendars.all(each => works(each, date)))
+  ready = max(model_ready(pair.base, trade_date), model_ready(pair.quote, trade_date))
+  spot = first_from(good, ready)
+  if not is_covered(pair, trade_date) or not is_covered(pair, spot) { return none }
+  Model { pair, trade_date, good, spot }
+}
+
+fn first_from(good: [Date], start: Date) -> Date {
+  good.first_where(date => date >= start) else panic("some day is open")
+}
 
 fn last_in_month(good: [Date], target: Date) -> Date? {
   good.last_where(date => date.year_month() == target.year_month())
 }
 
-fn model_month(pair: Pair, good: [Date], spot: Date, count: Int) -> Date? {
-  target = spot.plus_months(count) else panic("it's near 2027")
-  if pair.end_of_month and last_in_month(good, spot) == spot { return last_in_month(good, target) }
-
-  next = first_from(good, target) else panic("some day is open")
-  if pair.month_roll == :following or next.year_month() == target.year_month() { return next }
-  last_in_month(good, target)
+// Where the term would end if banks never closed.
+fn Model.plain_end(self, term: Term) -> Date {
+  match term {
+    :today => @trade_date
+    :tomorrow => after(@trade_date, 1)
+    :spot => after(@trade_date, max(@pair.base.delay, @pair.quote.delay))
+    :days(count) => after(@spot, count)
+    :weeks(count) => after(@spot, count * 7)
+    :months(count) => @spot.plus_months(count) else panic("it's near 2027")
+  }
 }
 
-test "every term has the model's date, or is listed as having none" (case: Case) {
-  (pair, now) = case.deal()
-  built = ladder.build(pair, terms, now)
-  expect built.rows.size + built.omitted.size == terms.size
-  for i, expected in model_dates(pair, built.trade_date) {
-    expect built.rows.first_where(row => row.term == terms[i])?.settlement.date == expected
-    expect built.omitted.any(omission => omission.term == terms[i]) == (expected is none)
+fn Model.follows_month_end(self, term: Term) -> Bool {
+  term is :months(_) and @pair.end_of_month and last_in_month(@good, @spot) == @spot
+}
+
+fn Model.turns_back(self, term: Term) -> Bool {
+  end = @plain_end(term)
+  would_leave = first_from(@good, end).year_month() != end.year_month()
+  @follows_month_end(term)
+    or term is :months(_) and @pair.month_roll == :modified_following and would_leave
+}
+
+fn Model.date(self, term: Term) -> Date? {
+  end = @plain_end(term)
+  if term == :spot { return @spot }
+  if term == :today {
+    return if @good.has(end) { end } else { none }
+  }
+
+  if @turns_back(term) {
+    return if is_covered(@pair, end.year_month().last_day()) {
+      last_in_month(@good, end)
+    } else {
+      none
+    }
+  }
+
+  next = first_from(@good, end)
+  if is_covered(@pair, next) { next } else { none }
+}
+
+// A deal's ladder and its model. Either both exist, or neither does.
+fn ladder_and_model(deal: Deal) -> (Ladder, Model)? {
+  model = model_of(deal) else {
+    expect ladder.build(deal.pair, deal.terms, deal.now) fails :not_covered(_, _)
+    return none
+  }
+
+  built = ladder.build(deal.pair, deal.terms, deal.now) catch reason { panic("refused: {reason}") }
+  (built, model)
+}
+
+test "the trade date and its end are the model's" {
+  deal = deals.draw(each(0..deals.count))
+  (built, model) = ladder_and_model(deal) else return
+  expect built.as_of == deal.now
+  expect built.trade_date == model.trade_date
+  expect built.rolls_at == model_rollover(deal.pair, model.trade_date)
+}
+
+test "every term has the model's date, or is listed as having none" {
+  deal = deals.draw(each(0..deals.count))
+  (built, model) = ladder_and_model(deal) else return
+  wanted = Set.of(deal.terms + [:spot])
+  expect built.spot_date == model.spot
+  expect built.rows.size + built.omitted.size == wanted.size
+  for term in wanted {
+    expected = model.date(term)
+    expect built.rows.first_where(row => row.term == term)?.settlement.date == expected
+    expect built.omitted.any(omission => omission.term == term) == (expected is none)
+  }
+
+  for row in built.rows {
+    expect row.settlement.unadjusted == model.plain_end(row.term)
   }
 }
 
@@ -120,21 +169,72 @@ fn keep_only(edit calendar: Calendar, shown: [Closure]) {
   calendar.holidays = Frozen.of(kept)
 }
 
-test "the holidays shown for a date and for spot are real, and enough to put it there" (
-  case: Case,
-) {
-  (pair, now) = case.deal()
-  built = ladder.build(pair, terms, now)
+test "the holidays shown for a date and for spot are real, and enough to put it there" {
+  deal = deals.draw(each(0..deals.count))
+  (built, _) = ladder_and_model(deal) else return
   spot = built.rows.first_where(row => row.term == :spot) else panic("a ladder has spot")
   for row in built.rows {
     shown = spot.settlement.moved_by + row.settlement.moved_by
-    var bare = copy pair
+    var bare = copy deal.pair
     keep_only(edit bare.base.calendar, shown)
     keep_only(edit bare.quote.calendar, shown)
     for edit other in bare.also_open { keep_only(edit other, shown) }
 
-    again = ladder.build(bare, [row.term], now)
+    again = ladder.build(bare, [row.term], deal.now)
     expect again.rows.first_where(each => each.term == row.term)?.settlement.date
       == row.settlement.date
   }
+}
+
+fn shows(daily: DailyTime, moment: Moment) -> Bool {
+  daily.zone.to_local(moment).time == daily.time
+}
+
+// The rarer cases that a deal meets.
+fn edges_met(deal: Deal) -> List<Text> {
+  pair = deal.pair
+  var met = List<Text>()
+  (built, model) = ladder_and_model(deal) else {
+    is_spot_at_fault = is_covered(pair, model_trade_date(pair, deal.now))
+    return [if is_spot_at_fault { "spot isn't covered" } else { "the trade date isn't covered" }]
+  }
+
+  if built.rolls_at - deal.now == 1us { met.push("just before a rollover") }
+  if model_rollover(pair, after(built.trade_date, -1)) == deal.now { met.push("on a rollover") }
+  if built.same_day is some(both) and both[0].at == deal.now { met.push("on a cutoff") }
+  if not shows(pair.rollover.at, built.rolls_at) { met.push("the clocks skip the rollover") }
+  if shows(pair.rollover.at, built.rolls_at + 1h) { met.push("the clocks repeat the rollover") }
+
+  for row in built.rows {
+    if not is_covered(pair, after(row.settlement.date, 1)) { met.push("the last day covered") }
+    if row.settlement.month_rule is some(rule) { met.push(rule.label) }
+  }
+
+  for omission in built.omitted {
+    if omission.reason is :month_closed(_) { met.push("a month is closed") }
+    if model.turns_back(omission.term) and is_covered(pair, model.plain_end(omission.term)) {
+      if omission.reason is :not_covered(_, _) { met.push("a month is partly covered") }
+    }
+  }
+
+  met
+}
+
+test "the deals meet every edge" {
+  var met = Set<Text>()
+  for seed in 0..deals.count { met.extend(edges_met(deals.draw(seed))) }
+  expect met.keys().sorted() == [
+    "a month is closed",
+    "a month is partly covered",
+    "just before a rollover",
+    "kept in month",
+    "month end",
+    "on a cutoff",
+    "on a rollover",
+    "spot isn't covered",
+    "the clocks repeat the rollover",
+    "the clocks skip the rollover",
+    "the last day covered",
+    "the trade date isn't covered",
+  ]
 }
