@@ -5,6 +5,7 @@ import ./daily_time { DailyTime }
 import ./deals { Deal, after }
 import ./ladder { Ladder }
 import ./pair { Currency, Pair }
+import ./samples
 import ./term { Term }
 
 fn required(pair: Pair) -> List<Calendar> {
@@ -183,6 +184,80 @@ test "the holidays shown for a date and for spot are real, and enough to put it 
     again = ladder.build(bare, [row.term], deal.now)
     expect again.rows.first_where(each => each.term == row.term)?.settlement.date
       == row.settlement.date
+  }
+}
+
+// The holidays that close a calendar on these days, in the form of `holidays_in`.
+fn holidays_on(calendars: [Calendar], days: [Date]) -> List<Text> {
+  days.flat_map(
+    date => calendars
+      .filter(each => each.holidays.has(date) and not rests(each, date))
+      .map(each => "{date} {each.name}")
+  )
+}
+
+// The holidays in the delay of the currency that's ready last, and those between then and spot.
+fn Model.spot_holidays(self) -> List<Text> {
+  currencies = [@pair.base, @pair.quote]
+  ready = max(model_ready(@pair.base, @trade_date), model_ready(@pair.quote, @trade_date))
+  slowest =
+    currencies.filter(each => model_ready(each, @trade_date) == ready).map(each => each.calendar)
+  delay = after(@trade_date, 1).through(ready)
+
+  // If one took that long without a holiday, the other's holidays made no difference.
+  is_explained = slowest.any(each => holidays_on([each], delay).is_empty())
+  holidays_on(if is_explained { [] } else { slowest }, delay)
+    + holidays_on(required(@pair), ready.through(@spot))
+}
+
+fn rest_of_month(date: Date) -> List<Date> { date.through(date.year_month().last_day()) }
+
+fn Model.holidays(self, term: Term, date: Date) -> List<Text> {
+  if term == :spot { return @spot_holidays() }
+  passed = if @follows_month_end(term) {
+    rest_of_month(@spot) + rest_of_month(date)
+  } else if @turns_back(term) {
+    rest_of_month(date)
+  } else {
+    @plain_end(term).through(date)
+  }
+
+  holidays_on(required(@pair), passed)
+}
+
+test "a row shows the holidays on the days that it was moved past, once each, and no others" {
+  (built, model) = ladder_and_model(deals.draw(each(0..deals.count))) else return
+  for row in built.rows {
+    expect samples.holidays_in(row.settlement.moved_by)
+      == model.holidays(row.term, row.settlement.date)
+  }
+}
+
+fn reopen(edit calendar: Calendar, date: Date) {
+  calendar.holidays.edit_value(holidays => { _ = holidays.swap_remove(date) })
+}
+
+// This doesn't rely on the model. Spot is left out, since a holiday can lengthen a delay that then
+// ends on a day which is closed anyway.
+test "a term would be different if banks opened on a holiday that it shows" {
+  deal = deals.draw(each(0..deals.count))
+  built = ladder.build(deal.pair, deal.terms, deal.now) catch :not_covered(_, _) { return }
+  for row in built.rows.filter(row => row.term != :spot) {
+    // No weekend can be opened. The first and the last are where a stray holiday would be.
+    days = row.settlement.moved_by
+      .map(closure => closure.date)
+      .filter(date => not required(deal.pair).any(each => rests(each, date)))
+    for date in days.first_items(1) + days.last_items(1) {
+      var opened = copy deal.pair
+      reopen(edit opened.base.calendar, date)
+      reopen(edit opened.quote.calendar, date)
+      for edit other in opened.also_open { reopen(edit other, date) }
+
+      again =
+        ladder.build(opened, [row.term], deal.now).rows.first_where(each => each.term == row.term)
+      expect again?.settlement.date != row.settlement.date
+        or again?.settlement.month_rule != row.settlement.month_rule
+    }
   }
 }
 
