@@ -20,7 +20,7 @@
 - "Same day" means the trade date, so after the rollover it counts down to the next trade date's cutoffs.
 - A cutoff or rollover time that a change of the clocks skips or repeats takes its earlier reading.
 - Time left is rounded down when it's printed.
-- Calendars in `also_open` apply to every term, including TOD and TOM, but their cutoffs don't count.
+- Calendars in `also_open` apply to every term, including TOD and TOM, but their cutoffs don't count. Naming one of the pair's own currencies there changes nothing.
 - Terms in days and weeks always roll forward, even into the next month.
 - If the target month is too short for spot's day, the term ends on that month's last day, which isn't counted as odd.
 - `end_of_month` applies under either `month_roll`.
@@ -28,5 +28,5 @@
 - The holidays that moved spot are shown on spot's row only. A holiday on its own calendar's weekend is shown as the weekend.
 - Spot is always in the ladder. A term that's asked for twice appears once, 12M prints as 1Y, and 1D as SN.
 - A term with no date is listed below the table with the reason, and the command still exits with 0.
-- A mistake anywhere in the desk's file refuses all of it. That includes an unknown field, a repeated name or date, a holiday outside `covers` and a weekend of seven days.
+- A mistake anywhere in the desk's file refuses all of it. That includes an unknown field, a repeated name, date or weekend day, a holiday outside `covers` and a weekend of seven days.
 - A pair has to be named exactly as the desk's file has it. Terms may be in either case.

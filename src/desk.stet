@@ -62,6 +62,11 @@ fn read_market(name: Str, entry: CalendarEntry) -> Market {
     fail Invalid { place: "{place}.weekend", reason: "must leave a day to work on" }
   }
 
+  // In ["sat", "sat"], the day that was meant would be left looking open.
+  if first_repeat(entry.weekend) is some(day) {
+    fail Invalid { place: "{place}.weekend", reason: "{day.name} appears twice" }
+  }
+
   // This is likely a mistyped year, which would leave the real holiday looking open.
   for date, _ in entry.holidays {
     if not (entry.covers.first <= date <= entry.covers.last) {
@@ -98,6 +103,12 @@ fn read_pair(name: Str, entry: PairEntry, markets: Map<Text, Market>) -> Pair {
     }
   }
 
+  if first_repeat(entry.also_open) is some(other) {
+    fail Invalid { place: "{place}.also_open", reason: "{other} appears twice" }
+  }
+
+  // The pair's own calendars are required anyway, and a second copy would repeat their holidays.
+  others = entry.also_open.filter(other => other != base and other != quote)
   rollover = entry.rollover
   Pair {
     base: read_currency(base, entry, markets, place),
@@ -106,7 +117,7 @@ fn read_pair(name: Str, entry: PairEntry, markets: Map<Text, Market>) -> Pair {
       at: read_daily_time(rollover.time, rollover.zone, "{place}.rollover"),
       next_day: rollover.next_day,
     },
-    also_open: entry.also_open.map(other => find_market(other, markets, place).calendar),
+    also_open: others.map(other => find_market(other, markets, place).calendar),
     month_roll: entry.month_roll,
     end_of_month: entry.end_of_month,
   }
@@ -128,4 +139,14 @@ fn read_daily_time(clock: TimeOfDay, zone_name: Str, place: Str) -> DailyTime {
   zone = tzdata.load(zone_name)
     else fail Invalid { place: "{place}.zone", reason: "there's no time zone named {zone_name}" }
   DailyTime { time: clock, zone }
+}
+
+fn first_repeat<T: Key + Copy>(items: [T]) -> T? {
+  var seen = Set<T>()
+  for item in items {
+    if seen.has(item) { return item }
+    seen.add(item)
+  }
+
+  none
 }

@@ -80,6 +80,21 @@ test "a misspelled, repeated or impossible value is refused" {
   expect mistake(`"USD": {`, `"NZD": {`) == "calendars.NZD: appears twice"
 }
 
+test "a repeated day, date or calendar is refused" {
+  expect mistake(`["sat", "sun"]`, `["sat", "sat"]`) == "calendars.NZD.weekend: sat appears twice"
+  expect mistake(`["USD"]`, `["USD", "USD"]`) == "pairs.NZD/SAR.also_open: USD appears twice"
+  expect mistake(`"Waitangi Day"`, `"Waitangi Day", "2027-02-08": "Easter"`)
+    == "calendars.NZD.holidays.2027-02-08: appears twice"
+}
+
+test "a pair's own currency in also_open doesn't repeat its holidays" {
+  desk = parse(small.replace(`["USD"]`, `["NZD", "USD", "SAR"]`))
+  pair = desk.pairs.get("NZD/SAR") else panic("the desk has it")
+  expect samples.holidays_in(
+    calendar.closures(pair.calendars(), day("2027-02-08"), day("2027-02-08"))
+  ) == ["2027-02-08 NZD"]
+}
+
 test "a file that isn't JSON is refused" {
   expect mistake(`"SAR": 1,`, `"SAR": 1`)
     == "the file: must be JSON, but has a syntax error at line 19, column 27"
