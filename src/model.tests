@@ -1,6 +1,7 @@
 // Compares the ladders of random deals with a plain model, which shares no rule with the library.
 import time { Date }
 import ./calendar { Calendar, Closure, Weekday }
+import ./cutoff { Cutoff, TimeLeft }
 import ./daily_time { DailyTime }
 import ./deals { Deal, after }
 import ./ladder { Ladder }
@@ -155,6 +156,34 @@ test "every term has the model's date, or is listed as having none" {
   for row in built.rows {
     expect row.settlement.unadjusted == model.plain_end(row.term)
   }
+}
+
+fn model_cutoffs(deal: Deal, date: Date) -> List<Cutoff> {
+  both = [deal.pair.base, deal.pair.quote].map(currency => {
+    at = model_moment(currency.cutoff, date)
+    left: TimeLeft = if deal.now < at - currency.warning {
+      :ample(at - deal.now)
+    } else if deal.now < at {
+      :approaching(at - deal.now)
+    } else {
+      :missed
+    }
+
+    Cutoff { currency: currency.calendar.name, at, left }
+  })
+
+  both.sorted_by(each => each.at)
+}
+
+test "each cutoff's currency, time and warning are the model's" {
+  deal = deals.draw(each(0..deals.count))
+  (built, model) = ladder_and_model(deal) else return
+  for row in built.rows {
+    expect row.cutoff == model_cutoffs(deal, row.settlement.date)[0]
+  }
+
+  expect (built.same_day is not none) == model.good.has(model.trade_date)
+  if built.same_day is some(both) { expect both[..] == model_cutoffs(deal, model.trade_date) }
 }
 
 // Removes each holiday that isn't among `shown`.
