@@ -1,3 +1,4 @@
+import ./deals
 import ./samples { day, moment }
 
 const small: Str = `
@@ -106,4 +107,62 @@ test "a damaged file is read or refused, and never panics" (position: u16, new_b
   index = Int(position) % source.size
   if new_byte is some(byte) { source[index] = byte } else { source.truncate(index) }
   _ = parse(source) catch e { expect not e.place.is_empty() }
+}
+
+fn clock_fields(daily: DailyTime) -> Text {
+  zone_name = daily.zone.name() else panic("a deal's zones have names")
+  "\"time\": \"{daily.time}\", \"zone\": \"{zone_name}\""
+}
+
+fn calendar_entry(calendar: Calendar, cutoff: Str) -> Text {
+  weekend = calendar.weekend.map(day => "\"{day.name}\"").join(", ")
+  holidays = calendar.holidays.map((date, name) => "\"{date}\": \"{name}\"").join(", ")
+  """
+    "{calendar.name}": \{
+      "covers": \{"first": "{calendar.covers.first}", "last": "{calendar.covers.last}"},
+      "weekend": [{weekend}], "holidays": \{{holidays}}, "cutoff": {cutoff}
+    }
+    """
+}
+
+fn currency_entry(currency: Currency) -> Text {
+  minutes = currency.warning.seconds() / 60
+  calendar_entry(
+    currency.calendar,
+    "\{{clock_fields(currency.cutoff)}, \"warn_minutes\": {minutes}}",
+  )
+}
+
+// A desk's file with just this pair, which spells out every one of its fields.
+fn file_for(pair: Pair) -> Text {
+  calendars = pair.also_open.map(other => calendar_entry(other, "null"))
+    + [currency_entry(pair.quote), currency_entry(pair.base)]
+  others = pair.also_open.map(other => "\"{other.name}\"").join(", ")
+  """
+    \{"calendars": \{{calendars.join(", ")}}, "pairs": \{"{pair.name()}": \{
+      "delays": \{
+        "{pair.base.calendar.name}": {pair.base.delay},
+        "{pair.quote.calendar.name}": {pair.quote.delay}
+      },
+      "rollover": \{{clock_fields(pair.rollover.at)}, "next_day": {pair.rollover.next_day}},
+      "also_open": [{others}],
+      "month_roll": "{pair.month_roll.name}",
+      "end_of_month": {pair.end_of_month}
+    }}}
+    """
+}
+
+test "a random pair is read back from a file with nothing lost" (seed: u32) {
+  written = deals.draw(seed).pair
+  desk = parse(file_for(written))
+  expect desk.pairs.values().map(file_for) == [file_for(written)]
+  expect desk.pairs.keys() == [written.name()]
+}
+
+test "settings that are left out take the defaults in README.md" {
+  start = small.find_bytes(`, "next_day"`) else panic("the sample has it")
+  desk = parse(small[..start] + "}}}}")
+  pair = desk.pairs.get("NZD/SAR") else panic("the desk has it")
+  expect pair.month_roll == :modified_following and pair.end_of_month
+  expect pair.also_open.is_empty() and not pair.rollover.next_day
 }
