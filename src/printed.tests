@@ -1,0 +1,125 @@
+// Reads the printed tables of random deals as a trader would, and compares them with the ladder.
+import time { Date }
+import ./calendar { Closure }
+import ./cutoff { Cutoff }
+import ./deals
+import ./ladder { Ladder, Row }
+import ./report
+import ./term { Term }
+
+// The ladder of one of the deals, and the lines that it prints as.
+fn printed(seed: Int) -> (Ladder, List<Text>)? {
+  deal = deals.draw(seed)
+  built = ladder.build(deal.pair, deal.terms, deal.now) catch :not_covered(_, _) { return none }
+  lines: List<Text> = report.text(built).lines().map(line => "{line}")
+  (built, lines)
+}
+
+// The part of `text` after `prefix`, which it has to begin with.
+fn past(text: Str, prefix: Str) -> Text {
+  text.strip_prefix(prefix) else panic("`{text}` doesn't begin with `{prefix}`")
+}
+
+const weekdays: [Str; 7] = ["Mon", "Tue", "Wed", "Thu", "Fri", "Sat", "Sun"]
+
+fn read_date(text: Str) -> Date? {
+  (weekday, rest) = text.cut(' ')
+  date = try Date.parse(try rest)
+  if weekday == weekdays[date.weekday() - 1] { date } else { none }
+}
+
+// The time shown is never more than there is, and is short by less than the last unit in it.
+fn check_duration(text: Str, actual: Duration) {
+  shown = time.parse_duration(text) else panic("`{text}` isn't a duration")
+  unit = if actual >= 24h { 1h } else if actual >= 1m { 1m } else { 1s }
+  expect shown <= actual < shown + unit
+}
+
+fn check_cutoff(text: Str, cutoff: Cutoff, now: Moment) {
+  left = past(text, "{cutoff.currency} ")
+  expect (left == "MISSED") == (now >= cutoff.at)
+  expect left.ends_with(" SOON") == (cutoff.left is :approaching(_))
+  if now < cutoff.at { check_duration(left.trim_suffix(" SOON"), cutoff.at - now) }
+}
+
+// Cuts a line into its cells by where the headings stand, so each has to be under its own.
+fn cells_of(line: Str, headings: Str) -> List<Text> {
+  [date, days, step, cutoff, moved_by] = ["SETTLES", "DAYS", "STEP", "CUTOFF", "MOVED BY"].map(
+    heading => headings.find_bytes(heading) else panic("there's no {heading} column")
+  ) else panic("there are five")
+
+  // A date is 14 characters long, and the counts are aligned on the right.
+  padded = line.pad_end(headings.size)
+  edges = [0, date, date + 14, days + 4, step + 4, cutoff, moved_by, padded.size]
+  List.filled_by(7, i => "{padded[edges[i]..edges[i + 1]].trim()}")
+}
+
+fn holiday_text(closure: Closure) -> Text? {
+  month = time.month_names[closure.date.month - 1][..3]
+  "{closure.calendar} {try closure.holiday} ({closure.date.day} {month})"
+}
+
+fn check_reasons(text: Str, row: Row) {
+  reasons: List<Text> = text.split(';').map(part => "{part.trim()}").filter(part => part != "")
+  holidays = row.settlement.moved_by.filter_map(holiday_text)
+  expect reasons.has("month end") == (row.settlement.month_rule == :month_end)
+  expect reasons.has("kept in month") == (row.settlement.month_rule == :kept_in_month)
+  expect reasons.has("weekend") == (holidays.size < row.settlement.moved_by.size)
+  expect reasons.filter(each => each is not "month end" | "kept in month" | "weekend") == holidays
+}
+
+test "each line of the table reads back as its row" {
+  (built, lines) = printed(each(0..deals.count)) else return
+  for i, row in built.rows {
+    cells = cells_of(lines[5 + i], lines[4])
+    odd_days = time.days_between(row.settlement.unadjusted, row.settlement.date)
+    expect Term.read(cells[0]) == row.term
+    expect read_date(cells[1]) == row.settlement.date
+    expect cells[2].to_int() == row.days_from_spot
+    expect cells[3].to_int() == row.days_from_previous
+    expect cells[4].to_int() == if odd_days == 0 { none } else { some(odd_days) }
+    expect cells[4].is_empty() == (odd_days == 0) and cells[4].starts_with("+") == (odd_days > 0)
+    check_cutoff(cells[5], row.cutoff, built.as_of)
+    check_reasons(cells[6], row)
+  }
+}
+
+test "the heading gives the ladder's time, trade date and rollover" {
+  (built, lines) = printed(each(0..deals.count)) else return
+  as_of = time.parse(past(lines[0], "{built.pair} at ").replace(" UTC", "Z"))
+  expect as_of == Moment.from_seconds(built.as_of.seconds())
+
+  (date, some(rest)) = past(lines[1], "Trade date ").cut(',') else panic("it has two parts")
+  expect read_date(date) == built.trade_date
+  check_duration(past(rest, " rolls in "), built.rolls_at - built.as_of)
+}
+
+test "the same-day line offers time only until the first cutoff" {
+  (built, lines) = printed(each(0..deals.count)) else return
+  (verdict, details) = past(lines[2], "Same-day payment: ").cut_text(" (")
+  both = built.same_day else {
+    expect verdict == "none, banks are closed" and details is none
+    return
+  }
+
+  left = min(both[0].at, both[1].at) - built.as_of
+  expect (verdict == "too late") == (left <= 0s)
+  if left > 0s { check_duration(verdict.trim_suffix(" left"), left) }
+
+  (first, some(second)) =
+    (details else "").trim_suffix(")").cut_text(", ") else panic("it has both")
+  check_cutoff(first, both[0], built.as_of)
+  check_cutoff(second, both[1], built.as_of)
+}
+
+test "the printed steps add up to the printed span, and each term with no date follows it" {
+  (built, lines) = printed(each(0..deals.count)) else return
+  end = 5 + built.rows.size
+  table = lines[5..end].map(line => cells_of(line, lines[4]))
+  dates = table.filter_map(cells => read_date(cells[1]))
+  span = past(lines[end + 1], "Days from first to last: ").to_int()
+  expect lines[end].is_empty()
+  expect span == table.filter_map(cells => cells[3].to_int()).sum()
+  expect span == time.days_between(dates[0], dates[dates.size - 1])
+  expect lines[end + 2..] == built.omitted.map(each => "No {each.term}: {each.reason}")
+}
