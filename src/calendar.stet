@@ -33,6 +33,11 @@ pub fn Calendar.is_open(self, date: Date) -> Bool {
   @knows(date) and not @is_weekend(date) and not @holidays.has(date)
 }
 
+// This is spelled out again for claims, so that a slip in `is_weekend` can't change them too.
+pub spec fn is_weekend_day(calendar: Calendar, date: Date) -> Bool {
+  any day in calendar.weekend { day.number == date.weekday() }
+}
+
 pub spec fn all_open(calendars: [Calendar], date: Date) -> Bool {
   every calendar in calendars { calendar.is_open(date) }
 }

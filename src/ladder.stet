@@ -7,7 +7,7 @@ import ./pair { Pair }
 import ./settlement { Settlement }
 import ./spot { is_spot }
 import ./term { Term }
-import ./trade_date
+import ./trade_date { is_trade_date, rollover_of }
 
 pub data Row {
   term: Term,
@@ -43,6 +43,14 @@ pub fn Ladder.span(self) -> Int {
 // and fails unless the calendars cover the trade date and spot. Any other term without a date is
 // listed in `omitted`.
 pub fn build(pair: Pair, terms: [Term], now: Moment) -> Ladder {
+  claim if succeeds {
+    result.as_of == now
+      and is_trade_date(pair, now, result.trade_date)
+      and rollover_of(pair, result.trade_date) == result.rolls_at
+  }
+
+  // A ladder is never out of date when it's made.
+  claim if succeeds { now < result.rolls_at }
   claim if succeeds { is_spot(pair, result.trade_date, result.spot_date) }
   claim if succeeds { counts_add_up(result.rows) }
   claim if succeeds {

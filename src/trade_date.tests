@@ -29,3 +29,8 @@ test "a trade date can last into the next morning" {
 test "there's no trade date after the year 9999" {
   expect at(eur_usd(), moment("9999-12-31T23:00:00Z") + each(0h, 1000h)) fails :out_of_range
 }
+
+test "the first day of the year 0 can be a trade date" {
+  no_weekend = pair_of(calendar_of("USD", [], []), calendar_of("CAD", [], []))
+  expect at(no_weekend, moment("0000-01-01T12:00:00Z")) == day("0000-01-01")
+}
