@@ -23,6 +23,7 @@
 - Calendars in `also_open` apply to every term, including TOD and TOM, but their cutoffs don't count. Naming one of the pair's own currencies there changes nothing.
 - Terms in days and weeks always roll forward, even into the next month.
 - If the target month is too short for spot's day, the term ends on that month's last day, which isn't counted as odd.
+- A term only takes its month's last open day if the calendars cover that month to its end, even when the days left are a weekend.
 - `end_of_month` applies under either `month_roll`.
 - For spot, ODD is measured from the trade date plus the longer delay, in plain days.
 - The holidays that moved spot are shown on spot's row only. A holiday on its own calendar's weekend is shown as the weekend.

@@ -87,6 +87,7 @@ pub fn first_open_from(calendars: [Calendar], start: Date) -> Date {
 }
 
 pub fn first_open_in(calendars: [Calendar], period: Period) -> Date? {
+  claim if succeeds and result is none { all_know(calendars, period.last) }
   claim if succeeds and result is some(found) {
     is_first_open(calendars, period.first, found) and found <= period.last
   }
@@ -111,6 +112,7 @@ pub fn first_open_in(calendars: [Calendar], period: Period) -> Date? {
 }
 
 pub fn last_open_in(calendars: [Calendar], period: Period) -> Date? {
+  claim if succeeds { all_know(calendars, period.last) }
   claim if succeeds and result is some(found) {
     all_open(calendars, found) and period.first <= found <= period.last and every day: Date {
       if found < day <= period.last { not all_open(calendars, day) }

@@ -69,6 +69,15 @@ pub fn build(pair: Pair, terms: [Term], now: Moment) -> Ladder {
     }
   }
 
+  // Nothing is guessed: the calendars cover every day from the trade date to each date.
+  claim if succeeds {
+    every row in result.rows {
+      every day: Date {
+        if result.trade_date <= day <= row.settlement.date { pair.covers(day) }
+      }
+    }
+  }
+
   claim if succeeds {
     (result.same_day is not none) == pair.is_open(result.trade_date)
   }

@@ -1,6 +1,6 @@
 // A currency pair, with the calendars and conventions that decide its dates.
 import time { Date }
-import ./calendar { Calendar, all_open }
+import ./calendar { Calendar, all_know, all_open, is_weekend_day }
 import ./daily_time { DailyTime }
 
 // One of a pair's two currencies. Its calendar has its name.
@@ -40,15 +40,27 @@ pub spec fn Pair.is_open(self, date: Date) -> Bool {
     and every other in @also_open { is_working_day(other, date) }
 }
 
-pub spec fn is_working_day(calendar: Calendar, date: Date) -> Bool {
+// Whether every calendar that the pair requires says if the date is open.
+pub spec fn Pair.covers(self, date: Date) -> Bool {
+  is_covered(@base.calendar, date)
+    and is_covered(@quote.calendar, date)
+    and every other in @also_open { is_covered(other, date) }
+}
+
+pub spec fn is_covered(calendar: Calendar, date: Date) -> Bool {
   calendar.covers.first <= date <= calendar.covers.last
+}
+
+pub spec fn is_working_day(calendar: Calendar, date: Date) -> Bool {
+  is_covered(calendar, date)
     and calendar.holidays.get(date) is none
-    and every day in calendar.weekend { day.number != date.weekday() }
+    and not is_weekend_day(calendar, date)
 }
 
 // The calendars in which each of the pair's settlement dates has to be open.
 pub fn Pair.calendars(self) -> List<Calendar> {
   claim every date: Date { all_open(result, date) == @is_open(date) }
+  claim every date: Date { all_know(result, date) == @covers(date) }
 
   var required: List<Calendar> = [@base.calendar, @quote.calendar]
   required.extend(@also_open)

@@ -1,6 +1,6 @@
 // A settlement date with the reasons for it, and the conventions that move one off a closed day.
 import time { Date }
-import ./calendar { Calendar, Closure, Period, all_open, closures, is_first_open }
+import ./calendar { Calendar, Closure, Period, all_know, all_open, closures, is_first_open }
 import ./dates { NoDate, month_number }
 
 pub data Settlement {
@@ -40,7 +40,9 @@ pub fn modified_following(calendars: [Calendar], unadjusted: Date) -> Settlement
   claim if succeeds { month_number(result.date) == month_number(unadjusted) }
   claim if succeeds {
     is_first_open(calendars, unadjusted, result.date)
-      or result.date < unadjusted and is_last_open(calendars, unadjusted, result.date)
+      or result.date < unadjusted
+        and is_last_open(calendars, unadjusted, result.date)
+        and all_know(calendars, unadjusted.year_month().last_day())
   }
 
   rest_of_month = Period { first: unadjusted, last: unadjusted.year_month().last_day() }
@@ -53,6 +55,7 @@ pub fn modified_following(calendars: [Calendar], unadjusted: Date) -> Settlement
 // The "end of month" convention, which settles on the month's last open day.
 pub fn month_end(calendars: [Calendar], unadjusted: Date) -> Settlement {
   claim if succeeds { is_last_open(calendars, unadjusted, result.date) }
+  claim if succeeds { all_know(calendars, unadjusted.year_month().last_day()) }
 
   month = unadjusted.year_month()
   period = Period { first: month.first_day(), last: month.last_day() }

@@ -2,7 +2,7 @@
 import time { Date }
 import ./calendar { Calendar, Closure, can_settle, closures }
 import ./dates { add_days, next_day }
-import ./pair { Currency, Pair }
+import ./pair { Currency, Pair, is_working_day }
 import ./settlement { Settlement }
 
 // How many days the calendar is open after `trade_date`, up to and including `date`.
@@ -12,7 +12,7 @@ pub spec fn open_days(calendar: Calendar, trade_date: Date, date: Date) -> Int {
 
   if date <= trade_date { return 0 }
   day_before = date.plus_days(-1) else return 0
-  open_days(calendar, trade_date, day_before) + if calendar.is_open(date) { 1 } else { 0 }
+  open_days(calendar, trade_date, day_before) + if is_working_day(calendar, date) { 1 } else { 0 }
 }
 
 pub spec fn has_had_delay(currency: Currency, trade_date: Date, date: Date) -> Bool {

@@ -82,13 +82,14 @@ pub spec fn must_end_month(pair: Pair, spot: Date) -> Bool {
   pair.end_of_month and is_month_end(pair, spot)
 }
 
+// Whether no later day of the date's month is open, as far as the calendars say.
 pub spec fn is_month_end(pair: Pair, date: Date) -> Bool {
   every day: Date {
     if day > date and month_number(day) == month_number(date) { not pair.is_open(day) }
   }
 }
 
-// What must hold of the date that's given for this term.
+// Whether the term settles on `date`.
 pub spec fn Term.allows(self, pair: Pair, trade_date: Date, spot: Date, date: Date) -> Bool {
   pair.is_open(date) and match self {
     :today => date == trade_date
@@ -98,8 +99,19 @@ pub spec fn Term.allows(self, pair: Pair, trade_date: Date, spot: Date, date: Da
     :weeks(count) => is_first_open_after(pair, spot, 7 * count, date)
     :months(count) => month_number(date) >= month_number(spot) + count
       and (if must_stay_in_month(pair, spot) { month_number(date) == month_number(spot) + count })
-      and (if must_end_month(pair, spot) { is_month_end(pair, date) })
+      and spot.plus_months(count) is some(target)
+      and is_rolled_from(pair, spot, target, date)
   }
+}
+
+// Whether a term in months that would end on `target` by the plain calendar moves to `date`. It
+// only turns back from the end of a month that the calendars cover, since a day that they don't
+// might be open.
+pub spec fn is_rolled_from(pair: Pair, spot: Date, target: Date, date: Date) -> Bool {
+  ends_month = is_month_end(pair, date) and pair.covers(date.year_month().last_day())
+  if must_end_month(pair, spot) { return ends_month }
+  is_first_open_after(pair, target, 0, date)
+    or (pair.month_roll == :modified_following and date < target and ends_month)
 }
 
 // Whether `date` is at least `days` days after `start`, and no earlier such day is open.
@@ -107,6 +119,12 @@ pub spec fn is_first_open_after(pair: Pair, start: Date, days: Int, date: Date) 
   time.days_between(start, date) >= days and every day: Date {
     if time.days_between(start, day) >= days and day < date { not pair.is_open(day) }
   }
+}
+
+// The rules leave no choice, so a date that they allow is the right one.
+pub proof fn has_one_date(term: Term, pair: Pair, trade_date: Date, spot: Date, a: Date, b: Date) {
+  require term.allows(pair, trade_date, spot, a), term.allows(pair, trade_date, spot, b)
+  claim a == b
 }
 
 pub fn Term.settle(self, pair: Pair, trade_date: Date, spot: Settlement) -> Settlement {
