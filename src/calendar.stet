@@ -46,6 +46,12 @@ pub spec fn all_know(calendars: [Calendar], date: Date) -> Bool {
   every calendar in calendars { calendar.knows(date) }
 }
 
+pub spec fn none_open(calendars: [Calendar], period: Period) -> Bool {
+  every day: Date {
+    if period.first <= day <= period.last { not all_open(calendars, day) }
+  }
+}
+
 // Whether `date` is the first day, from `start` on, that's open in all the calendars.
 pub spec fn is_first_open(calendars: [Calendar], start: Date, date: Date) -> Bool {
   start <= date and all_open(calendars, date) and every day: Date {
@@ -87,15 +93,16 @@ pub fn first_open_from(calendars: [Calendar], start: Date) -> Date {
 }
 
 pub fn first_open_in(calendars: [Calendar], period: Period) -> Date? {
-  claim if succeeds and result is none { all_know(calendars, period.last) }
   claim if succeeds and result is some(found) {
     is_first_open(calendars, period.first, found) and found <= period.last
   }
 
   claim if succeeds and result is none {
-    every day: Date {
-      if period.first <= day <= period.last { not all_open(calendars, day) }
-    }
+    none_open(calendars, period) and all_know(calendars, period.last)
+  }
+
+  claim if fails and all_know(calendars, period.first) {
+    none_open(calendars, period) and not all_know(calendars, period.last)
   }
 
   var date = period.first
@@ -119,11 +126,8 @@ pub fn last_open_in(calendars: [Calendar], period: Period) -> Date? {
     }
   }
 
-  claim if succeeds and result is none {
-    every day: Date {
-      if period.first <= day <= period.last { not all_open(calendars, day) }
-    }
-  }
+  claim if succeeds and result is none { none_open(calendars, period) }
+  claim if fails and all_know(calendars, period.last) { none_open(calendars, period) }
 
   var date = period.last
   while not can_settle(calendars, date) {

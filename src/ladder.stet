@@ -5,7 +5,7 @@ import ./cutoff { Cutoff, is_binding }
 import ./dates { NoDate }
 import ./pair { Pair }
 import ./settlement { Settlement }
-import ./spot { is_spot }
+import ./spot { could_be_spot, is_spot }
 import ./term { Term }
 import ./trade_date { is_trade_date, rollover_of }
 
@@ -43,6 +43,36 @@ pub fn Ladder.span(self) -> Int {
 // and fails unless the calendars cover the trade date and spot. Any other term without a date is
 // listed in `omitted`.
 pub fn build(pair: Pair, terms: [Term], now: Moment) -> Ladder {
+  // It only fails if the calendars don't cover the trade date, or have no day that could be spot.
+  claim if fails {
+    every today: Date {
+      if is_trade_date(pair, now, today) and rollover_of(pair, today) is not none {
+        not pair.covers(today) or every day: Date { not could_be_spot(pair, today, day) }
+      }
+    }
+  }
+
+  // Spot and each term that's asked for appear once, and nothing else does.
+  claim if succeeds {
+    every term: Term {
+      result.rows.count(row => row.term == term) + result.omitted.count(each => each.term == term)
+        == if term == :spot or terms.has(term) { 1 } else { 0 }
+    }
+  }
+
+  claim if succeeds {
+    any row in result.rows { row.term == :spot }
+  }
+
+  // A term is only omitted if the rules give it no date.
+  claim if succeeds {
+    every omission in result.omitted {
+      every day: Date {
+        not omission.term.allows(pair, result.trade_date, result.spot_date, day)
+      }
+    }
+  }
+
   claim if succeeds {
     result.as_of == now
       and is_trade_date(pair, now, result.trade_date)
@@ -89,14 +119,83 @@ pub fn build(pair: Pair, terms: [Term], now: Moment) -> Ladder {
   today = trade_date.at(pair, now)
   is_open_today = calendar.can_settle(pair.calendars(), today)
   standard = spot.settle(pair, today)
-  var wanted = Set.of(terms), dated = List<Dated>(), omitted = List<Omission>()
+  (dated, omitted) = settle_all(once_each_with_spot(terms), pair, today, standard)
+  rows = make_rows(dated, pair, standard.date, now)
+
+  prove Term.spot.allows(pair, today, standard.date, standard.date)
+  prove omitted.count(each => each.term == :spot) == 0
+  prove rows.count(row => row.term == :spot) == 1
+  prove every row in rows {
+    row.settlement.date >= today
+      and (if row.term.is_forward() { row.days_from_spot > 0 })
+      and every day: Date {
+        if today <= day <= row.settlement.date { pair.covers(day) }
+      }
+  } by {
+    term.is_ahead_and_covered(row.term, pair, today, standard.date, row.settlement.date)
+  }
+
+  Ladder {
+    pair: pair.name(),
+    as_of: now,
+    trade_date: today,
+    rolls_at: trade_date.end_of(pair, today),
+    spot_date: standard.date,
+    same_day: if is_open_today { cutoff.on(pair, today, now) } else { none },
+    rows,
+    omitted,
+  }
+}
+
+fn once_each_with_spot(terms: [Term]) -> List<Term> {
+  claim every term: Term {
+    result.count_of(term) == if term == :spot or terms.has(term) { 1 } else { 0 }
+  }
+
+  var wanted = Set.of(terms)
   wanted.add(:spot)
-  for term in wanted {
-    invariant every each in dated {
-      each.term.allows(pair, today, standard.date, each.settlement.date)
+  wanted.keys()
+}
+
+data Dated { term: Term, settlement: Settlement }
+
+// Sorts the terms into those that have a date, in order of it, and those that have none.
+fn settle_all(
+  terms: [Term],
+  pair: Pair,
+  today: Date,
+  spot: Settlement,
+) -> (List<Dated>, List<Omission>) {
+  proved require pair.covers(today), pair.is_open(spot.date)
+  claim every term: Term {
+    result.0.count(each => each.term == term) + result.1.count(each => each.term == term)
+      == terms.count_of(term)
+  }
+
+  claim every i in 1..result.0.size {
+    result.0[i - 1].settlement.date <= result.0[i].settlement.date
+  }
+
+  claim every each in result.0 {
+    each.term.allows(pair, today, spot.date, each.settlement.date)
+  }
+
+  claim every each in result.1 { each.term.has_no_date(pair, today, spot.date) }
+
+  var dated = List<Dated>(), omitted = List<Omission>()
+  for at, term in terms {
+    invariant every other: Term {
+      dated.count(each => each.term == other) + omitted.count(each => each.term == other)
+        == terms[..at].count_of(other)
     }
 
-    settlement = term.settle(pair, today, standard) catch reason {
+    invariant every each in dated {
+      each.term.allows(pair, today, spot.date, each.settlement.date)
+    }
+
+    invariant every each in omitted { each.term.has_no_date(pair, today, spot.date) }
+
+    settlement = term.settle(pair, today, spot) catch reason {
       omitted.push(Omission { term, reason })
       continue
     }
@@ -105,19 +204,8 @@ pub fn build(pair: Pair, terms: [Term], now: Moment) -> Ladder {
   }
 
   dated.sort_by(each => (each.settlement.date, each.settlement.unadjusted))
-  Ladder {
-    pair: pair.name(),
-    as_of: now,
-    trade_date: today,
-    rolls_at: trade_date.end_of(pair, today),
-    spot_date: standard.date,
-    same_day: if is_open_today { cutoff.on(pair, today, now) } else { none },
-    rows: make_rows(dated, pair, standard.date, now),
-    omitted,
-  }
+  (dated, omitted)
 }
-
-data Dated { term: Term, settlement: Settlement }
 
 // Whether the rows are in order, each counts the days from the one above, and the counts add up to
 // the days from the first row to the last.
@@ -139,12 +227,20 @@ fn make_rows(dated: [Dated], pair: Pair, spot_date: Date, now: Moment) -> List<R
 
   claim counts_add_up(result)
   claim result.size == dated.size
+  claim every term: Term {
+    result.count(row => row.term == term) == dated.count(each => each.term == term)
+  }
+
   claim every i, row in result { is_row_for(row, dated[i], spot_date) }
   claim every row in result { is_binding(row.cutoff, pair, row.settlement.date, now) }
 
   var rows = List<Row>()
   for at, each in dated {
     invariant rows.size == at and counts_add_up(rows)
+    invariant every term: Term {
+      rows.count(row => row.term == term) == dated[..at].count(other => other.term == term)
+    }
+
     invariant every i, row in rows { is_row_for(row, dated[i], spot_date) }
 
     date = each.settlement.date

@@ -22,6 +22,11 @@ pub fn Settlement.odd_days(self) -> Int { time.days_between(@unadjusted, @date) 
 // The "following" convention, which moves a closed day forward to the next open one.
 pub fn following(calendars: [Calendar], unadjusted: Date) -> Settlement {
   claim if succeeds { is_first_open(calendars, unadjusted, result.date) }
+  claim if fails and all_know(calendars, unadjusted) {
+    every day: Date {
+      if day >= unadjusted { not all_open(calendars, day) }
+    }
+  }
 
   date = calendar.first_open_from(calendars, unadjusted)
   Settlement { date, unadjusted, moved_by: closures(calendars, unadjusted, date) }
@@ -45,6 +50,14 @@ pub fn modified_following(calendars: [Calendar], unadjusted: Date) -> Settlement
         and all_know(calendars, unadjusted.year_month().last_day())
   }
 
+  claim if fails and all_know(calendars, unadjusted) {
+    every day: Date {
+      if month_number(day) == month_number(unadjusted) and all_open(calendars, day) {
+        day < unadjusted and not all_know(calendars, unadjusted.year_month().last_day())
+      }
+    }
+  }
+
   rest_of_month = Period { first: unadjusted, last: unadjusted.year_month().last_day() }
   date = calendar.first_open_in(calendars, rest_of_month)
     else return Settlement { ..month_end(calendars, unadjusted), month_rule: :kept_in_month }
@@ -56,6 +69,11 @@ pub fn modified_following(calendars: [Calendar], unadjusted: Date) -> Settlement
 pub fn month_end(calendars: [Calendar], unadjusted: Date) -> Settlement {
   claim if succeeds { is_last_open(calendars, unadjusted, result.date) }
   claim if succeeds { all_know(calendars, unadjusted.year_month().last_day()) }
+  claim if fails and all_know(calendars, unadjusted.year_month().last_day()) {
+    every day: Date {
+      if month_number(day) == month_number(unadjusted) { not all_open(calendars, day) }
+    }
+  }
 
   month = unadjusted.year_month()
   period = Period { first: month.first_day(), last: month.last_day() }
@@ -71,6 +89,9 @@ pub fn month_end(calendars: [Calendar], unadjusted: Date) -> Settlement {
 // Whether no later day of the date's month is open.
 pub fn ends_month(calendars: [Calendar], date: Date) -> Bool {
   claim if succeeds and all_open(calendars, date) { result == is_last_open(calendars, date, date) }
+  claim if fails and all_open(calendars, date) {
+    not all_know(calendars, date.year_month().last_day())
+  }
 
   last = date.year_month().last_day()
   date == last

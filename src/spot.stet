@@ -2,7 +2,7 @@
 import time { Date }
 import ./calendar { Calendar, Closure, can_settle, closures }
 import ./dates { add_days, next_day }
-import ./pair { Currency, Pair, is_working_day }
+import ./pair { Currency, Pair, is_covered, is_working_day }
 import ./settlement { Settlement }
 
 // How many days the calendar is open after `trade_date`, up to and including `date`.
@@ -35,6 +35,9 @@ pub spec fn is_spot(pair: Pair, trade_date: Date, date: Date) -> Bool {
 // its delay in its own open days.
 pub fn settle(pair: Pair, trade_date: Date) -> Settlement {
   claim if succeeds { is_spot(pair, trade_date, result.date) }
+  claim if fails and pair.covers(trade_date) {
+    every day: Date { not could_be_spot(pair, trade_date, day) }
+  }
 
   base = count_delay(pair.base, trade_date)
   quote = count_delay(pair.quote, trade_date)
@@ -56,10 +59,21 @@ fn count_delay(currency: Currency, trade_date: Date) -> Wait {
     }
   }
 
+  claim if succeeds {
+    result.ready.day_number() >= trade_date.day_number() + currency.delay
+  }
+
+  claim if fails and is_covered(currency.calendar, trade_date) {
+    every day: Date {
+      not (is_covered(currency.calendar, day) and has_had_delay(currency, trade_date, day))
+    }
+  }
+
   own = [currency.calendar]
   var ready = trade_date, counted = 0, skipped = List<Closure>()
   while counted < currency.delay {
     invariant ready >= trade_date
+    invariant ready.day_number() >= trade_date.day_number() + counted
     invariant open_days(currency.calendar, trade_date, ready) == counted
       and counted <= currency.delay
     invariant every day: Date {

@@ -1,6 +1,6 @@
 // Terms such as TOM, 1W and 3M, and the date on which each one settles.
 import time { Date }
-import ./calendar { Calendar, can_settle, closures }
+import ./calendar { can_settle, closures }
 import ./dates { NoDate, add_days, add_months, month_number, next_day }
 import ./pair { Pair }
 import ./settlement { Settlement, following }
@@ -97,11 +97,19 @@ pub spec fn Term.allows(self, pair: Pair, trade_date: Date, spot: Date, date: Da
     :spot => date == spot
     :days(count) => is_first_open_after(pair, spot, count, date)
     :weeks(count) => is_first_open_after(pair, spot, 7 * count, date)
-    :months(count) => month_number(date) >= month_number(spot) + count
-      and (if must_stay_in_month(pair, spot) { month_number(date) == month_number(spot) + count })
-      and spot.plus_months(count) is some(target)
-      and is_rolled_from(pair, spot, target, date)
+    :months(count) => is_months_after(pair, spot, count, date)
   }
+}
+
+pub spec fn Term.has_no_date(self, pair: Pair, trade_date: Date, spot: Date) -> Bool {
+  every day: Date { not @allows(pair, trade_date, spot, day) }
+}
+
+pub spec fn is_months_after(pair: Pair, spot: Date, count: Count, date: Date) -> Bool {
+  month_number(date) >= month_number(spot) + count
+    and (if must_stay_in_month(pair, spot) { month_number(date) == month_number(spot) + count })
+    and spot.plus_months(count) is some(target)
+    and is_rolled_from(pair, spot, target, date)
 }
 
 // Whether a term in months that would end on `target` by the plain calendar moves to `date`. It
@@ -127,9 +135,25 @@ pub proof fn has_one_date(term: Term, pair: Pair, trade_date: Date, spot: Date, 
   claim a == b
 }
 
+// What the rules imply for any date that they allow.
+pub proof fn is_ahead_and_covered(
+  term: Term,
+  pair: Pair,
+  trade_date: Date,
+  spot: Date,
+  date: Date,
+) {
+  require pair.covers(trade_date), trade_date <= spot, term.allows(pair, trade_date, spot, date)
+  claim date >= trade_date and (if term.is_forward() { time.days_between(spot, date) > 0 })
+  claim every day: Date {
+    if trade_date <= day <= date { pair.covers(day) }
+  }
+}
+
 pub fn Term.settle(self, pair: Pair, trade_date: Date, spot: Settlement) -> Settlement {
   proved require pair.is_open(spot.date)
   claim if succeeds { @allows(pair, trade_date, spot.date, result.date) }
+  claim if fails and pair.covers(trade_date) { @has_no_date(pair, trade_date, spot.date) }
 
   calendars = pair.calendars()
   match self {
@@ -141,11 +165,23 @@ pub fn Term.settle(self, pair: Pair, trade_date: Date, spot: Settlement) -> Sett
     :spot => spot
     :days(count) => following(calendars, add_days(spot.date, count))
     :weeks(count) => following(calendars, add_days(spot.date, 7 * count))
-    :months(count) => months_after(pair, calendars, spot.date, count)
+    :months(count) => months_after(pair, spot.date, count)
   }
 }
 
-fn months_after(pair: Pair, calendars: [Calendar], spot: Date, count: Count) -> Settlement {
+fn months_after(pair: Pair, spot: Date, count: Count) -> Settlement {
+  proved require pair.is_open(spot)
+  claim if succeeds {
+    pair.is_open(result.date) and is_months_after(pair, spot, count, result.date)
+  }
+
+  claim if fails {
+    every day: Date {
+      not (pair.is_open(day) and is_months_after(pair, spot, count, day))
+    }
+  }
+
+  calendars = pair.calendars()
   unadjusted = add_months(spot, count)
   if pair.end_of_month and settlement.ends_month(calendars, spot) {
     // The closures that made spot the end of its own month have moved this date too.
