@@ -26,10 +26,35 @@ pub spec fn is_binding(cutoff: Cutoff, pair: Pair, date: Date, now: Moment) -> B
   }
 }
 
+// Whether `cutoff` is this currency's on `date`, and warns just when the currency's settings ask.
+pub spec fn is_cutoff_of(cutoff: Cutoff, currency: Currency, date: Date, now: Moment) -> Bool {
+  cutoff.currency == currency.calendar.name
+    and cutoff.at == currency.cutoff.on(date)
+    and match cutoff.left {
+      :ample(left) => left == cutoff.at - now and left > max(currency.warning, 0s)
+      :approaching(left) => left == cutoff.at - now and 0s < left <= currency.warning
+      :missed => now >= cutoff.at
+    }
+}
+
+// Whether `cutoff` belongs to the currency whose cutoff comes first. In a tie, that's the base.
+pub spec fn is_earlier(cutoff: Cutoff, pair: Pair, date: Date, now: Moment) -> Bool {
+  is_cutoff_of(cutoff, if is_base_first(pair, date) { pair.base } else { pair.quote }, date, now)
+}
+
+pub spec fn is_later(cutoff: Cutoff, pair: Pair, date: Date, now: Moment) -> Bool {
+  is_cutoff_of(cutoff, if is_base_first(pair, date) { pair.quote } else { pair.base }, date, now)
+}
+
+pub spec fn is_base_first(pair: Pair, date: Date) -> Bool {
+  pair.base.cutoff.on(date) <= pair.quote.cutoff.on(date)
+}
+
 // Both currencies' cutoffs on `date`, the earlier first. The calendars in `also_open` have none,
 // since nothing is paid in them.
 pub fn on(pair: Pair, date: Date, now: Moment) -> [Cutoff; 2] {
   claim is_binding(result[0], pair, date, now)
+  claim is_earlier(result[0], pair, date, now) and is_later(result[1], pair, date, now)
 
   base = for_currency(pair.base, date, now)
   quote = for_currency(pair.quote, date, now)

@@ -1,7 +1,7 @@
 // The ladder: a table of one pair's settlement dates, as they stand at one moment.
 import time { Date, days_between }
 import ./calendar
-import ./cutoff { Cutoff, is_binding }
+import ./cutoff { Cutoff, is_binding, is_earlier, is_later }
 import ./dates { NoDate }
 import ./pair { Pair }
 import ./settlement { Settlement }
@@ -74,7 +74,8 @@ pub fn build(pair: Pair, terms: [Term], now: Moment) -> Ladder {
   }
 
   claim if succeeds {
-    result.as_of == now
+    result.pair == pair.name()
+      and result.as_of == now
       and is_trade_date(pair, now, result.trade_date)
       and rollover_of(pair, result.trade_date) == result.rolls_at
   }
@@ -88,6 +89,7 @@ pub fn build(pair: Pair, terms: [Term], now: Moment) -> Ladder {
       row.term.allows(pair, result.trade_date, result.spot_date, row.settlement.date)
         and row.days_from_spot == days_between(result.spot_date, row.settlement.date)
         and is_binding(row.cutoff, pair, row.settlement.date, now)
+        and is_earlier(row.cutoff, pair, row.settlement.date, now)
     }
   }
 
@@ -114,6 +116,8 @@ pub fn build(pair: Pair, terms: [Term], now: Moment) -> Ladder {
 
   claim if succeeds and result.same_day is some(cutoffs) {
     is_binding(cutoffs[0], pair, result.trade_date, now)
+      and is_earlier(cutoffs[0], pair, result.trade_date, now)
+      and is_later(cutoffs[1], pair, result.trade_date, now)
   }
 
   today = trade_date.at(pair, now)
@@ -233,6 +237,7 @@ fn make_rows(dated: [Dated], pair: Pair, spot_date: Date, now: Moment) -> List<R
 
   claim every i, row in result { is_row_for(row, dated[i], spot_date) }
   claim every row in result { is_binding(row.cutoff, pair, row.settlement.date, now) }
+  claim every row in result { is_earlier(row.cutoff, pair, row.settlement.date, now) }
 
   var rows = List<Row>()
   for at, each in dated {
