@@ -12,7 +12,7 @@
 4. Spot gives each currency its full delay, and comes no later than it has to.
 5. Nothing settles before the trade date, and no forward settles on or before spot.
 6. I'm never told that there's time left to pay once either currency's cutoff has passed.
-7. The holidays shown beside a date are real, and are enough to explain why it moved.
+7. The holidays shown beside a date are real, are enough to explain why it moved, and each fell on a day that it was moved past.
 
 ## Other rules
 - On the stroke of a rollover it's the next trade date, and on the stroke of a cutoff it's missed.

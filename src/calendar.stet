@@ -150,12 +150,42 @@ pub data Closure {
 }
 
 // A holiday that falls on a weekend moves nothing, so it's reported as the weekend.
+pub spec fn is_closure_of(closure: Closure, calendar: Calendar) -> Bool {
+  closure.calendar == calendar.name
+    and (closure.holiday is none) == is_weekend_day(calendar, closure.date)
+    and if closure.holiday is some(name) { calendar.holidays.get(closure.date) == name }
+}
+
+pub spec fn is_real(closure: Closure, calendars: [Calendar]) -> Bool {
+  any calendar in calendars { is_closure_of(closure, calendar) }
+}
+
+// Whether `shown` has an entry for each of the calendars whose banks are shut on `date`.
+pub spec fn accounts_for(shown: [Closure], calendars: [Calendar], date: Date) -> Bool {
+  every calendar in calendars {
+    if is_weekend_day(calendar, date) or calendar.holidays.has(date) {
+      any closure in shown { closure.date == date and is_closure_of(closure, calendar) }
+    }
+  }
+}
+
 pub fn Calendar.closure(self, date: Date) -> Closure? {
+  claim (result is not none) == (is_weekend_day(self, date) or @holidays.has(date))
+  claim if result is some(closure) { closure.date == date and is_closure_of(closure, self) }
+
   if @is_weekend(date) { return Closure { date, calendar: @name, holiday: none } }
   Closure { date, calendar: @name, holiday: try @holidays.get(date) }
 }
 
 // Lists the closures from `first` to `last`, including both, in order of date.
 pub fn closures(calendars: [Calendar], first: Date, last: Date) -> List<Closure> {
+  claim every closure in result {
+    first <= closure.date <= last and is_real(closure, calendars)
+  }
+
+  claim every day: Date {
+    if first <= day <= last { accounts_for(result, calendars, day) }
+  }
+
   first.through(last).flat_map(date => calendars.filter_map(calendar => calendar.closure(date)))
 }

@@ -29,17 +29,25 @@ pub fn add_days(date: Date, days: Int) -> Date {
     (result > date) == (days > 0) and (result < date) == (days < 0)
   }
 
+  claim if fails {
+    every day: Date { day.day_number() != date.day_number() + days }
+  }
+
   date.plus_days(days) else fail NoDate.out_of_range
 }
 
 // If the new month is too short for the date's day, this gives its last day.
 pub fn add_months(date: Date, months: Int) -> Date {
   claim if succeeds { month_number(result) == month_number(date) + months }
+  claim if succeeds {
+    result.day == min(date.day, time.month_length(result.year, result.month))
+  }
 
   date.plus_months(months) else fail NoDate.out_of_range
 }
 
 pub fn next_day(date: Date) -> Date {
+  claim if succeeds { result.day_number() == date.day_number() + 1 }
   claim if succeeds {
     every day: Date { (day > date) == (day >= result) }
   }

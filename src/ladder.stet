@@ -5,7 +5,7 @@ import ./cutoff { Cutoff, is_binding, is_earlier, is_later }
 import ./dates { NoDate }
 import ./pair { Pair }
 import ./settlement { Settlement }
-import ./spot { could_be_spot, is_spot }
+import ./spot { could_be_spot, explains_spot, is_spot }
 import ./term { Term }
 import ./trade_date { is_trade_date, rollover_of }
 
@@ -93,6 +93,12 @@ pub fn build(pair: Pair, terms: [Term], now: Moment) -> Ladder {
     }
   }
 
+  claim if succeeds {
+    every row in result.rows {
+      row.term.is_explained_by(row.settlement, pair, result.trade_date, result.spot_date)
+    }
+  }
+
   // Whatever the conventions, no date is in the past, and every forward runs for at least a day.
   claim if succeeds {
     every row in result.rows {
@@ -170,7 +176,7 @@ fn settle_all(
   today: Date,
   spot: Settlement,
 ) -> (List<Dated>, List<Omission>) {
-  proved require pair.covers(today), pair.is_open(spot.date)
+  proved require pair.covers(today), pair.is_open(spot.date), explains_spot(spot, pair, today)
   claim every term: Term {
     result.0.count(each => each.term == term) + result.1.count(each => each.term == term)
       == terms.count_of(term)
@@ -184,6 +190,10 @@ fn settle_all(
     each.term.allows(pair, today, spot.date, each.settlement.date)
   }
 
+  claim every each in result.0 {
+    each.term.is_explained_by(each.settlement, pair, today, spot.date)
+  }
+
   claim every each in result.1 { each.term.has_no_date(pair, today, spot.date) }
 
   var dated = List<Dated>(), omitted = List<Omission>()
@@ -195,6 +205,10 @@ fn settle_all(
 
     invariant every each in dated {
       each.term.allows(pair, today, spot.date, each.settlement.date)
+    }
+
+    invariant every each in dated {
+      each.term.is_explained_by(each.settlement, pair, today, spot.date)
     }
 
     invariant every each in omitted { each.term.has_no_date(pair, today, spot.date) }
@@ -264,6 +278,6 @@ fn make_rows(dated: [Dated], pair: Pair, spot_date: Date, now: Moment) -> List<R
 
 spec fn is_row_for(row: Row, dated: Dated, spot_date: Date) -> Bool {
   row.term == dated.term
-    and row.settlement.date == dated.settlement.date
+    and identical(row.settlement, dated.settlement)
     and row.days_from_spot == days_between(spot_date, row.settlement.date)
 }

@@ -57,8 +57,12 @@ pub spec fn is_working_day(calendar: Calendar, date: Date) -> Bool {
     and not is_weekend_day(calendar, date)
 }
 
+// The list that `calendars` returns, for claims to use.
+pub spec fn Pair.required(self) -> [Calendar] { [@base.calendar, @quote.calendar] + @also_open }
+
 // The calendars in which each of the pair's settlement dates has to be open.
 pub fn Pair.calendars(self) -> List<Calendar> {
+  claim identical(result, @required())
   claim every date: Date { all_open(result, date) == @is_open(date) }
   claim every date: Date { all_know(result, date) == @covers(date) }
 

@@ -1,6 +1,8 @@
 // A settlement date with the reasons for it, and the conventions that move one off a closed day.
 import time { Date }
-import ./calendar { Calendar, Closure, Period, all_know, all_open, closures, is_first_open }
+import ./calendar {
+  Calendar, Closure, Period, accounts_for, all_know, all_open, closures, is_first_open, is_real,
+}
 import ./dates { NoDate, month_number }
 
 pub data Settlement {
@@ -19,9 +21,38 @@ pub table MonthRule | label: Str {
 // How many days longer the term is than by the plain calendar. It's negative if it's shorter.
 pub fn Settlement.odd_days(self) -> Int { time.days_between(@unadjusted, @date) }
 
+pub spec fn is_later_in_month(date: Date, day: Date) -> Bool {
+  day > date and month_number(day) == month_number(date)
+}
+
+// Whether the date was moved past `day`. Under the end-of-month rule, the days after `spot` in its
+// own month count too, since one of them being open would have kept the rule from applying.
+pub spec fn Settlement.passed(self, day: Date, spot: Date?) -> Bool {
+  if @month_rule is none { return @unadjusted <= day < @date }
+  is_later_in_month(@date, day)
+    or (@month_rule == :month_end and spot is some(start) and is_later_in_month(start, day))
+}
+
+// Whether `moved_by` has every closure on the days that the date was moved past, and nothing else.
+pub spec fn Settlement.is_explained(self, calendars: [Calendar], spot: Date?) -> Bool {
+  opaque
+  (every closure in @moved_by { is_real(closure, calendars) and @passed(closure.date, spot) })
+    and every day: Date {
+      if @passed(day, spot) { accounts_for(@moved_by, calendars, day) }
+    }
+}
+
 // The "following" convention, which moves a closed day forward to the next open one.
 pub fn following(calendars: [Calendar], unadjusted: Date) -> Settlement {
   claim if succeeds { is_first_open(calendars, unadjusted, result.date) }
+  claim if succeeds {
+    result.unadjusted == unadjusted and result.month_rule is none
+  }
+
+  claim if succeeds {
+    every spot: Date? { result.is_explained(calendars, spot) }
+  }
+
   claim if fails and all_know(calendars, unadjusted) {
     every day: Date {
       if day >= unadjusted { not all_open(calendars, day) }
@@ -43,6 +74,18 @@ pub spec fn is_last_open(calendars: [Calendar], target: Date, date: Date) -> Boo
 // month.
 pub fn modified_following(calendars: [Calendar], unadjusted: Date) -> Settlement {
   claim if succeeds { month_number(result.date) == month_number(unadjusted) }
+  claim if succeeds {
+    result.unadjusted == unadjusted and result.is_explained(calendars, none)
+  }
+
+  claim if succeeds {
+    if result.date < unadjusted {
+      result.month_rule == :kept_in_month
+    } else {
+      result.month_rule is none
+    }
+  }
+
   claim if succeeds {
     is_first_open(calendars, unadjusted, result.date)
       or result.date < unadjusted
@@ -68,6 +111,11 @@ pub fn modified_following(calendars: [Calendar], unadjusted: Date) -> Settlement
 // The "end of month" convention, which settles on the month's last open day.
 pub fn month_end(calendars: [Calendar], unadjusted: Date) -> Settlement {
   claim if succeeds { is_last_open(calendars, unadjusted, result.date) }
+  claim if succeeds {
+    result.unadjusted == unadjusted and result.month_rule == :month_end
+  }
+
+  claim if succeeds { result.is_explained(calendars, none) }
   claim if succeeds { all_know(calendars, unadjusted.year_month().last_day()) }
   claim if fails and all_know(calendars, unadjusted.year_month().last_day()) {
     every day: Date {

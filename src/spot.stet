@@ -1,6 +1,6 @@
 // The spot date, which is a pair's standard settlement date.
 import time { Date }
-import ./calendar { Calendar, Closure, can_settle, closures }
+import ./calendar { Calendar, Closure, can_settle, closures, is_closure_of, is_real }
 import ./dates { add_days, next_day }
 import ./pair { Currency, Pair, is_covered, is_working_day }
 import ./settlement { Settlement }
@@ -31,10 +31,37 @@ pub spec fn is_spot(pair: Pair, trade_date: Date, date: Date) -> Bool {
   }
 }
 
+// Whether `closure` is one of the currency's own, on a day that so didn't count toward its delay.
+pub spec fn lengthened_delay(closure: Closure, currency: Currency, trade_date: Date) -> Bool {
+  is_closure_of(closure, currency.calendar)
+    and closure.date > trade_date
+    and not has_had_delay(currency, trade_date, closure.date)
+}
+
+// Whether `closure` lengthened a currency's delay, or closed a day that spot could have been on.
+pub spec fn held_up_spot(closure: Closure, pair: Pair, trade_date: Date, spot: Date) -> Bool {
+  opaque
+  closure.date < spot
+    and (lengthened_delay(closure, pair.base, trade_date)
+      or lengthened_delay(closure, pair.quote, trade_date)
+      or (is_real(closure, pair.required())
+        and has_had_delay(pair.base, trade_date, closure.date)
+        and has_had_delay(pair.quote, trade_date, closure.date)))
+}
+
+// Whether what `spot` says of how it was moved is true.
+pub spec fn explains_spot(spot: Settlement, pair: Pair, trade_date: Date) -> Bool {
+  opaque
+  time.days_between(trade_date, spot.unadjusted) == max(pair.base.delay, pair.quote.delay)
+    and spot.month_rule is none
+    and every closure in spot.moved_by { held_up_spot(closure, pair, trade_date, spot.date) }
+}
+
 // Spot is the first day that's open in all the pair's calendars, once each currency has counted off
 // its delay in its own open days.
 pub fn settle(pair: Pair, trade_date: Date) -> Settlement {
   claim if succeeds { is_spot(pair, trade_date, result.date) }
+  claim if succeeds { explains_spot(result, pair, trade_date) }
   claim if fails and pair.covers(trade_date) {
     every day: Date { not could_be_spot(pair, trade_date, day) }
   }
@@ -42,6 +69,16 @@ pub fn settle(pair: Pair, trade_date: Date) -> Settlement {
   base = count_delay(pair.base, trade_date)
   quote = count_delay(pair.quote, trade_date)
   rolled = settlement.following(pair.calendars(), max(base.ready, quote.ready))
+
+  prove every closure in base.skipped { held_up_spot(closure, pair, trade_date, rolled.date) }
+  prove every closure in quote.skipped { held_up_spot(closure, pair, trade_date, rolled.date) }
+  prove rolled.is_explained(pair.required(), none)
+  prove every closure in rolled.moved_by {
+    is_real(closure, pair.required()) and rolled.passed(closure.date, none)
+  }
+
+  prove every closure in rolled.moved_by { held_up_spot(closure, pair, trade_date, rolled.date) }
+
   Settlement {
     date: rolled.date,
     unadjusted: add_days(trade_date, max(pair.base.delay, pair.quote.delay)),
@@ -73,6 +110,7 @@ fn count_delay(currency: Currency, trade_date: Date) -> Wait {
   var ready = trade_date, counted = 0, skipped = List<Closure>()
   while counted < currency.delay {
     invariant ready >= trade_date
+    invariant every closure in skipped { lengthened_delay(closure, currency, trade_date) }
     invariant ready.day_number() >= trade_date.day_number() + counted
     invariant open_days(currency.calendar, trade_date, ready) == counted
       and counted <= currency.delay
@@ -107,6 +145,8 @@ proof fn open_days_never_fall(calendar: Calendar, trade_date: Date, earlier: Dat
 // Only the currency that's ready last holds up spot. In a tie, one currency's holidays made no
 // difference if the other took just as long without any.
 fn held_up_by(base: Wait, quote: Wait) -> List<Closure> {
+  claim every closure in result { base.skipped.has(closure) or quote.skipped.has(closure) }
+
   if base.ready > quote.ready { return base.skipped }
   if quote.ready > base.ready { return quote.skipped }
   if not base.met_holiday() { return base.skipped }

@@ -4,6 +4,7 @@ import ./calendar { can_settle, closures }
 import ./dates { NoDate, add_days, add_months, month_number, next_day }
 import ./pair { Pair }
 import ./settlement { Settlement, following }
+import ./spot { explains_spot }
 
 // No term can be longer than the days in the years 0 to 9999.
 pub type Count = Int where 1 <= it <= 3_652_424
@@ -106,6 +107,7 @@ pub spec fn Term.has_no_date(self, pair: Pair, trade_date: Date, spot: Date) -> 
 }
 
 pub spec fn is_months_after(pair: Pair, spot: Date, count: Count, date: Date) -> Bool {
+  opaque
   month_number(date) >= month_number(spot) + count
     and (if must_stay_in_month(pair, spot) { month_number(date) == month_number(spot) + count })
     and spot.plus_months(count) is some(target)
@@ -126,6 +128,41 @@ pub spec fn is_rolled_from(pair: Pair, spot: Date, target: Date, date: Date) -> 
 pub spec fn is_first_open_after(pair: Pair, start: Date, days: Int, date: Date) -> Bool {
   time.days_between(start, date) >= days and every day: Date {
     if time.days_between(start, day) >= days and day < date { not pair.is_open(day) }
+  }
+}
+
+// Whether the term would end on `date` by the plain calendar. Spot has `explains_spot` instead.
+pub spec fn Term.plainly_ends(self, trade_date: Date, spot: Date, date: Date) -> Bool {
+  match self {
+    :today => date == trade_date
+    :tomorrow => time.days_between(trade_date, date) == 1
+    :spot => false
+    :days(count) => time.days_between(spot, date) == count
+    :weeks(count) => time.days_between(spot, date) == 7 * count
+    :months(count) => spot.plus_months(count) == date
+  }
+}
+
+// Whether what `found` says of how the term's date was moved is true.
+pub spec fn Term.is_explained_by(
+  self,
+  found: Settlement,
+  pair: Pair,
+  trade_date: Date,
+  spot: Date,
+) -> Bool {
+  if self == :spot { return explains_spot(found, pair, trade_date) }
+  @plainly_ends(trade_date, spot, found.unadjusted)
+    and names_month_rule(found, self is :months(_) and must_end_month(pair, spot))
+    and found.is_explained(pair.required(), spot)
+}
+
+pub spec fn names_month_rule(found: Settlement, is_end_to_end: Bool) -> Bool {
+  if is_end_to_end { return found.month_rule == :month_end }
+  if found.date < found.unadjusted {
+    found.month_rule == :kept_in_month
+  } else {
+    found.month_rule is none
   }
 }
 
@@ -153,6 +190,10 @@ pub proof fn is_ahead_and_covered(
 pub fn Term.settle(self, pair: Pair, trade_date: Date, spot: Settlement) -> Settlement {
   proved require pair.is_open(spot.date)
   claim if succeeds { @allows(pair, trade_date, spot.date, result.date) }
+  claim if succeeds and explains_spot(spot, pair, trade_date) {
+    @is_explained_by(result, pair, trade_date, spot.date)
+  }
+
   claim if fails and pair.covers(trade_date) { @has_no_date(pair, trade_date, spot.date) }
 
   calendars = pair.calendars()
@@ -175,6 +216,12 @@ fn months_after(pair: Pair, spot: Date, count: Count) -> Settlement {
     pair.is_open(result.date) and is_months_after(pair, spot, count, result.date)
   }
 
+  claim if succeeds {
+    spot.plus_months(count) == result.unadjusted
+      and names_month_rule(result, must_end_month(pair, spot))
+  }
+
+  claim if succeeds { result.is_explained(pair.required(), spot) }
   claim if fails {
     every day: Date {
       not (pair.is_open(day) and is_months_after(pair, spot, count, day))

@@ -1,5 +1,4 @@
 import ./samples { day, eur_usd }
-import ./spot
 
 fn date_of(pair: Pair, trade_date: Str, word: Str) -> Text {
   term = Term.read(word) else panic("a test's term is valid")
