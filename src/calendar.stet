@@ -1,6 +1,6 @@
 // When banks are open, and the searches for a day on which several countries' banks all are.
 import time { Date }
-import ./dates { NoDate, next_day, previous_day }
+import ./dates { NoDate, days_left, next_day, previous_day }
 
 pub table Weekday | number: Int {
   mon             | 1
@@ -81,6 +81,7 @@ pub fn first_open_from(calendars: [Calendar], start: Date) -> Date {
 
   var date = start
   while not can_settle(calendars, date) {
+    decreases days_left(date)
     invariant start <= date
     invariant every day: Date {
       if start <= day < date { not all_open(calendars, day) }
@@ -107,6 +108,7 @@ pub fn first_open_in(calendars: [Calendar], period: Period) -> Date? {
 
   var date = period.first
   while not can_settle(calendars, date) {
+    decreases days_left(date)
     invariant every day: Date {
       if period.first <= day < date { not all_open(calendars, day) }
     }
@@ -131,6 +133,7 @@ pub fn last_open_in(calendars: [Calendar], period: Period) -> Date? {
 
   var date = period.last
   while not can_settle(calendars, date) {
+    decreases time.days_between(period.first, date)
     invariant every day: Date {
       if date < day <= period.last { not all_open(calendars, day) }
     }

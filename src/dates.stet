@@ -23,6 +23,11 @@ pub NoDate is Shown {
 // Numbers the months, so that neighboring months differ by one.
 pub spec fn month_number(date: Date) -> Int { date.year * 12 + date.month }
 
+// The days from `date` to the end of the year 9999, which no search can go past.
+pub spec fn days_left(date: Date) -> Int {
+  time.days_between(date, Date { year: 9999, month: 12, day: 31 })
+}
+
 pub fn add_days(date: Date, days: Int) -> Date {
   claim if succeeds { result.day_number() == date.day_number() + days }
   claim if succeeds {

@@ -39,6 +39,8 @@ data RolloverEntry { time: TimeOfDay, zone: Text, next_day: Bool = false }
 
 // Checks the whole file, so that a mistake shows before anyone asks for the pair that has it.
 pub fn parse(source: [u8]) -> Desk {
+  claim never panics
+
   // Unknown names are refused, since a misspelled convention would quietly take its default.
   file = json.decode_strict<DeskFile>(source) catch e {
     fail Invalid {

@@ -43,6 +43,9 @@ pub fn Ladder.span(self) -> Int {
 // and fails unless the calendars cover the trade date and spot. Any other term without a date is
 // listed in `omitted`.
 pub fn build(pair: Pair, terms: [Term], now: Moment) -> Ladder {
+  claim never panics
+  claim terminates
+
   // It only fails if the calendars don't cover the trade date, or have no day that could be spot.
   claim if fails {
     every today: Date {

@@ -18,6 +18,8 @@ table Column | heading: Str | align: unicode.Align {
 }
 
 pub fn text(ladder: Ladder) -> Text {
+  claim never panics
+
   headings: List<Text> = Column.all.map(column => "{column.heading}")
   var cells: List<List<Text>> = [headings]
   for row in ladder.rows { cells.push(Column.all.map(column => cell(row, column))) }

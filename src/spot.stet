@@ -1,7 +1,7 @@
 // The spot date, which is a pair's standard settlement date.
 import time { Date }
 import ./calendar { Calendar, Closure, can_settle, closures, is_closure_of, is_real }
-import ./dates { add_days, next_day }
+import ./dates { add_days, days_left, next_day }
 import ./pair { Currency, Pair, is_covered, is_working_day }
 import ./settlement { Settlement }
 
@@ -109,6 +109,7 @@ fn count_delay(currency: Currency, trade_date: Date) -> Wait {
   own = [currency.calendar]
   var ready = trade_date, counted = 0, skipped = List<Closure>()
   while counted < currency.delay {
+    decreases days_left(ready)
     invariant ready >= trade_date
     invariant every closure in skipped { lengthened_delay(closure, currency, trade_date) }
     invariant ready.day_number() >= trade_date.day_number() + counted
