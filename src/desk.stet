@@ -40,6 +40,9 @@ data RolloverEntry { time: TimeOfDay, zone: Text, next_day: Bool = false }
 // Checks the whole file, so that a mistake shows before anyone asks for the pair that has it.
 pub fn parse(source: [u8]) -> Desk {
   claim never panics
+  claim if succeeds {
+    json.decode_strict<DeskFile>(source) returns file and is_desk_of(result, file)
+  }
 
   // Unknown names are refused, since a misspelled convention would quietly take its default.
   file = json.decode_strict<DeskFile>(source) catch e {
@@ -50,8 +53,18 @@ pub fn parse(source: [u8]) -> Desk {
   }
 
   var markets = Map<Text, Market>(), pairs = Map<Text, Pair>()
-  for name, entry in file.calendars { markets[name] = read_market(name, entry) }
-  for name, entry in file.pairs { pairs[name] = read_pair(name, entry, markets) }
+  for name, entry in file.calendars {
+    invariant are_from(markets, file)
+
+    markets[name] = read_market(name, entry)
+  }
+
+  for name, entry in file.pairs {
+    invariant every known, pair in pairs { is_pair_of(pair, known, file) }
+
+    pairs[name] = read_pair(name, entry, markets)
+  }
+
   Desk { pairs }
 }
 
@@ -89,6 +102,14 @@ fn read_market(name: Str, entry: CalendarEntry) -> Market {
 }
 
 fn read_pair(name: Str, entry: PairEntry, markets: Map<Text, Market>) -> Pair {
+  proved require every key, market in markets { market.calendar.name == key }
+  claim if succeeds { follows_entry(result, name, entry) }
+  claim if succeeds {
+    is_among(result.base.calendar, markets)
+      and is_among(result.quote.calendar, markets)
+      and every other in result.also_open { is_among(other, markets) }
+  }
+
   place = "pairs.{name}"
   (base, some(quote)) = name.cut('/')
     else fail Invalid { place, reason: "must be named like EUR/USD" }
@@ -119,7 +140,7 @@ fn read_pair(name: Str, entry: PairEntry, markets: Map<Text, Market>) -> Pair {
       at: read_daily_time(rollover.time, rollover.zone, "{place}.rollover"),
       next_day: rollover.next_day,
     },
-    also_open: others.map(other => find_market(other, markets, place).calendar),
+    also_open: find_calendars(others, markets, place),
     month_roll: entry.month_roll,
     end_of_month: entry.end_of_month,
   }
@@ -131,6 +152,18 @@ fn read_currency(name: Str, entry: PairEntry, markets: Map<Text, Market>, place:
   delay = entry.delays.get(name)
     else fail Invalid { place: "{place}.delays", reason: "{name} is needed" }
   Currency { calendar: market.calendar, delay, cutoff, warning }
+}
+
+fn find_calendars(names: [Text], markets: Map<Text, Market>, place: Str) -> List<Calendar> {
+  proved require every key, market in markets { market.calendar.name == key }
+  claim if succeeds {
+    result.size == names.size
+      and every i, calendar in result { calendar.name == names[i] and is_among(calendar, markets) }
+  }
+
+  var found = List<Calendar>()
+  for name in names { found.push(find_market(name, markets, place).calendar) }
+  found
 }
 
 fn find_market(name: Str, markets: Map<Text, Market>, place: Str) -> read Market {
@@ -151,4 +184,51 @@ fn first_repeat<T: Key + Copy>(items: [T]) -> T? {
   }
 
   none
+}
+
+// Whether the desk has just the file's pairs, each with the calendars that the file gives it.
+spec fn is_desk_of(desk: Desk, file: DeskFile) -> Bool {
+  (every name, pair in desk.pairs { is_pair_of(pair, name, file) })
+    and every name, _ in file.pairs { desk.pairs.has(name) }
+}
+
+spec fn are_from(markets: Map<Text, Market>, file: DeskFile) -> Bool {
+  every name, market in markets {
+    market.calendar.name == name and is_calendar_of(market.calendar, file)
+  }
+}
+
+// Whether the calendar has just the coverage, weekend and holidays that the file gives its name.
+spec fn is_calendar_of(calendar: Calendar, file: DeskFile) -> Bool {
+  file.calendars.get(calendar.name) is some(entry)
+    and calendar.covers == entry.covers
+    and calendar.weekend == entry.weekend
+    and every date: Date { calendar.holidays.get(date) == entry.holidays.get(date) }
+}
+
+spec fn is_pair_of(pair: Pair, name: Str, file: DeskFile) -> Bool {
+  file.pairs.get(name) is some(entry)
+    and follows_entry(pair, name, entry)
+    and is_calendar_of(pair.base.calendar, file)
+    and is_calendar_of(pair.quote.calendar, file)
+    and every other in pair.also_open { is_calendar_of(other, file) }
+}
+
+// Whether the pair requires just the calendars that its entry names, and has its conventions.
+spec fn follows_entry(pair: Pair, name: Str, entry: PairEntry) -> Bool {
+  base = pair.base.calendar.name
+  quote = pair.quote.calendar.name
+  name.bytes == base.bytes + "/" + quote.bytes
+    and (every other in pair.also_open { entry.also_open.has(other.name) })
+    and (every other in entry.also_open {
+      other == base or other == quote or any calendar in pair.also_open { calendar.name == other }
+    })
+    and entry.delays.get(base) == pair.base.delay
+    and entry.delays.get(quote) == pair.quote.delay
+    and pair.month_roll == entry.month_roll
+    and pair.end_of_month == entry.end_of_month
+}
+
+spec fn is_among(calendar: Calendar, markets: Map<Text, Market>) -> Bool {
+  markets.get(calendar.name) is some(market) and identical(market.calendar, calendar)
 }
