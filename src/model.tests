@@ -158,6 +158,22 @@ test "every term has the model's date, or is listed as having none" {
   }
 }
 
+test "the reason that a term has no date is true" {
+  (built, model) = ladder_and_model(deals.draw(each(0..deals.count))) else return
+  for omission in built.omitted {
+    end = model.plain_end(omission.term)
+    expect match omission.reason {
+      :closed(date) => omission.term == :today and date == end and not model.good.has(date)
+      :month_closed(month) => month == end.year_month()
+        and is_covered(model.pair, month.last_day())
+        and last_in_month(model.good, end) is none
+      :not_covered(name, date) => date >= model.trade_date
+        and required(model.pair).any(each => each.name == name and date > each.covers.last)
+      :out_of_range => false
+    }
+  }
+}
+
 fn model_cutoffs(deal: Deal, date: Date) -> List<Cutoff> {
   both = [deal.pair.base, deal.pair.quote].map(currency => {
     at = model_moment(currency.cutoff, date)
