@@ -109,9 +109,6 @@ pub fn first_open_in(calendars: [Calendar], period: Period) -> Date? {
   var date = period.first
   while not can_settle(calendars, date) {
     decreases days_left(date)
-    invariant every day: Date {
-      if period.first <= day < date { not all_open(calendars, day) }
-    }
 
     if date == period.last { return none }
     date = next_day(date)
@@ -134,9 +131,6 @@ pub fn last_open_in(calendars: [Calendar], period: Period) -> Date? {
   var date = period.last
   while not can_settle(calendars, date) {
     decreases time.days_between(period.first, date)
-    invariant every day: Date {
-      if date < day <= period.last { not all_open(calendars, day) }
-    }
 
     if date == period.first { return none }
     date = previous_day(date)

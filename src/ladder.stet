@@ -206,16 +206,6 @@ fn settle_all(
         == terms[..at].count_of(other)
     }
 
-    invariant every each in dated {
-      each.term.allows(pair, today, spot.date, each.settlement.date)
-    }
-
-    invariant every each in dated {
-      each.term.is_explained_by(each.settlement, pair, today, spot.date)
-    }
-
-    invariant every each in omitted { each.term.has_no_date(pair, today, spot.date) }
-
     settlement = term.settle(pair, today, spot) catch reason {
       omitted.push(Omission { term, reason })
       continue

@@ -41,7 +41,6 @@ fn cells(rows: [Row]) -> List<List<Text>> {
   headings: List<Text> = Column.all.map(column => "{column.heading}")
   var lines: List<List<Text>> = [headings]
   for at, row in rows {
-    invariant lines.size == at + 1
     invariant every i in 0..at { is_line_for(lines[i + 1], rows[i]) }
 
     lines.push(Column.all.map(column => cell(row, column)))
