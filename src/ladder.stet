@@ -132,11 +132,17 @@ pub fn build(pair: Pair, terms: [Term], now: Moment) -> Ladder {
   today = trade_date.at(pair, now)
   is_open_today = calendar.can_settle(pair.calendars(), today)
   standard = spot.settle(pair, today)
-  (dated, omitted) = settle_all(once_each_with_spot(terms), pair, today, standard)
+  wanted = once_each_with_spot(terms)
+  (dated, omitted) = settle_all(wanted, pair, today, standard)
   rows = make_rows(dated, pair, standard.date, now)
 
+  // Spot always has a date, so it's a row and not an omission.
   prove Term.spot.allows(pair, today, standard.date, standard.date)
   prove omitted.count(each => each.term == :spot) == 0
+
+  // These steps keep the search short.
+  prove wanted.count_of(:spot) == 1
+  prove dated.count(each => each.term == :spot) == 1
   prove rows.count(row => row.term == :spot) == 1
   prove every row in rows {
     row.settlement.date >= today

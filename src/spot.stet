@@ -68,7 +68,16 @@ pub fn settle(pair: Pair, trade_date: Date) -> Settlement {
 
   base = count_delay(pair.base, trade_date)
   quote = count_delay(pair.quote, trade_date)
-  rolled = settlement.following(pair.calendars(), max(base.ready, quote.ready))
+  ready = max(base.ready, quote.ready)
+
+  // If the calendars don't reach the end of the delay, they don't reach any day that could be spot.
+  prove every day: Date {
+    if pair.covers(trade_date) and could_be_spot(pair, trade_date, day) {
+      day >= ready and pair.covers(ready)
+    }
+  }
+
+  rolled = settlement.following(pair.calendars(), ready)
 
   prove every closure in base.skipped { held_up_spot(closure, pair, trade_date, rolled.date) }
   prove every closure in quote.skipped { held_up_spot(closure, pair, trade_date, rolled.date) }
