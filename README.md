@@ -64,17 +64,34 @@ Time zones come from a copy of the tz database that's built in, so rebuild with 
 
 ## What's proved and what's tested
 
-Proved, for any pair and every ladder that `ladder.build` returns:
-- Each date is inside every required calendar's coverage, and is a weekend or a holiday in none of them.
-- A term in months is in its target month under `modified_following`, and on that month's last open day when `end_of_month` applies.
-- The rows are in order of date, the day counts are the true distances, and the steps add up exactly to the days from the first row to the last.
+### Proved
+Of `ladder.build`, for any pair, terms and time:
+- It always ends, and never panics. It only fails if the calendars don't cover the trade date or have no day that could be spot, or if the trade date would end after the year 9999.
+- The trade date is the first day that hasn't rolled over and isn't the weekend for both currencies. `rolls_at` is its rollover, and is still to come.
+- Spot is always a row. Each term that's asked for appears once, and is only listed as having no date if the rules give it none.
+- Each date is a weekend or a holiday in none of the required calendars, and they cover every day from the trade date to it.
 - Spot is the earliest open day that gives each currency its delay. `TOM`, and terms in days or weeks, are the first open day once the term has run.
+- A term in months is on the one day that `month_roll` and `end_of_month` give it, and so in its target month when they demand it. It only turns back from the end of a month that the calendars cover.
 - No date is before the trade date, and every forward is after spot.
-- The time left in each row, and for same-day payment, runs to the earlier of the two cutoffs, and there's none once either has come.
+- The rows are in order of date, the day counts are the true distances, and the steps add up exactly to the days from the first row to the last. The odd days are measured from the plain calendar's date.
+- Each row but spot's has the month rule that applied, every weekend and holiday on the days that it was moved past, and no others. Each one on spot's row is real, and lengthened a currency's delay or closed a day that could have been spot.
+- The time left in each row, and for same-day payment, runs to the earlier of the two cutoffs, and there's none once either has come. Each cutoff names its own currency, and is `SOON` just when that currency's warning has begun.
+- A rollover or a cutoff is the first moment at which its zone's clocks show that time on that date, if they ever do. This leaves out the years 0 and 9999, and takes the tz database as given.
 
-Only tested:
-- Against a plain model, on random calendars: the exact day of other terms in months, and that each term that can have a date gets one.
-- On the same calendars: that the holidays shown for a date and for spot are real, and enough to put the date there.
-- By examples: finding the trade date, turning local times into instants, the ODD column, the `SOON` warning, reading the desk's file and printing the table.
+Of `desk.parse` and `report.text`:
+- Neither panics.
+- If a file is accepted, each pair requires just the calendars that the file names, with their coverage, weekends and holidays, and has the file's delays and month rules. This starts from what Stet's JSON reader returns.
+- The table has a line of cells for each row, and those for SETTLES, DAYS, STEP, ODD and CUTOFF spell that row's values, apart from the name of the weekday. The same-day verdict gives the time until the first cutoff, or says that it's too late or that banks are closed. This stops before the cells are lined up and put on the page.
 
-The code isn't proved never to panic. Its indexes and arithmetic are checked at run time where they aren't proved.
+### Only tested
+On a thousand random deals, which reach the ends of the calendars, changes of the clocks, and the stroke of a rollover or a cutoff. These are compared with a plain model, which checks most of the above again:
+- That spot's row has all the holidays that it should, and only those of the currency that was ready last. That no holiday is shown twice, and that those shown are enough to put each date where it is.
+- A rollover or a cutoff at a time that the clocks skip.
+- The reason that's given for a term with no date.
+- The printed page, which is read back and compared with the ladder: its heading, every cell under its own column, the span, and the terms with no date.
+
+On random pairs, that a valid desk's file is accepted, and keeps its rollovers, cutoffs and warnings. On random terms, that each reads back from its text.
+
+By examples: which mistakes in the file are refused, its defaults, and the command's arguments, messages and exit codes. test/run.sh runs the built command on a very large desk.
+
+Nothing has been compared with a market's published dates, so the model shares this project's reading of the conventions (see NOTES.md).
