@@ -12,7 +12,7 @@
 4. Spot gives each currency its full delay, and comes no later than it has to.
 5. Nothing settles before the trade date, and no forward settles on or before spot.
 6. I'm never told that there's time left to pay once either currency's cutoff has passed.
-7. The holidays shown beside a date are real, are enough to explain why it moved, and each fell on a day that it was moved past.
+7. The holidays shown beside a date are real, are enough to explain why it moved, and include none that had nothing to do with it.
 
 ## Other rules
 - On the stroke of a rollover it's the next trade date, and on the stroke of a cutoff it's missed.
@@ -26,7 +26,8 @@
 - A term only takes its month's last open day if the calendars cover that month to its end, even when the days left are a weekend.
 - `end_of_month` applies under either `month_roll`.
 - For spot, ODD is measured from the trade date plus the longer delay, in plain days.
-- The holidays that moved spot are shown on spot's row only. A holiday on its own calendar's weekend is shown as the weekend.
+- A row shows the holidays on the days that its date was moved past. Under `end_of_month` it also shows those that made spot the last open day of its month.
+- The holidays that moved spot are shown on spot's row only, and of those in the delay, just the ones of the currency that was ready last. A holiday on its own calendar's weekend is shown as the weekend.
 - Spot is always in the ladder. A term that's asked for twice appears once, 12M prints as 1Y, and 1D as SN.
 - A term with no date is listed below the table with the reason, and the command still exits with 0.
 - A mistake anywhere in the desk's file refuses all of it. That includes an unknown field, a repeated name, date or weekend day, a holiday outside `covers` and a weekend of seven days.

@@ -74,7 +74,7 @@ Of `ladder.build`, for any pair, terms and time:
 - A term in months is on the one day that `month_roll` and `end_of_month` give it, and so in its target month when they demand it. It only turns back from the end of a month that the calendars cover.
 - No date is before the trade date, and every forward is after spot.
 - The rows are in order of date, the day counts are the true distances, and the steps add up exactly to the days from the first row to the last. The odd days are measured from the plain calendar's date.
-- Each row but spot's has the month rule that applied, every weekend and holiday on the days that it was moved past, and no others. Each one on spot's row is real, and lengthened a currency's delay or closed a day that could have been spot.
+- Each row but spot's has the month rule that applied, every weekend and holiday on the days that it was moved past or that made spot the end of its month under `end_of_month`, and no others. Each one on spot's row is real, and lengthened a currency's delay or closed a day that could have been spot.
 - The time left in each row, and for same-day payment, runs to the earlier of the two cutoffs, and there's none once either has come. Each cutoff names its own currency, and is `SOON` just when that currency's warning has begun.
 - A rollover or a cutoff is the first moment at which its zone's clocks show that time on that date, if they ever do. This leaves out the years 0 and 9999, and takes the tz database as given.
 
