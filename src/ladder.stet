@@ -132,18 +132,9 @@ pub fn build(pair: Pair, terms: [Term], now: Moment) -> Ladder {
   today = trade_date.at(pair, now)
   is_open_today = calendar.can_settle(pair.calendars(), today)
   standard = spot.settle(pair, today)
-  wanted = once_each_with_spot(terms)
-  (dated, omitted) = settle_all(wanted, pair, today, standard)
+  (dated, omitted) = settle_all(once_each_with_spot(terms), pair, today, standard)
   rows = make_rows(dated, pair, standard.date, now)
 
-  // Spot always has a date, so it's a row and not an omission.
-  prove Term.spot.allows(pair, today, standard.date, standard.date)
-  prove omitted.count(each => each.term == :spot) == 0
-
-  // These steps keep the search short.
-  prove wanted.count_of(:spot) == 1
-  prove dated.count(each => each.term == :spot) == 1
-  prove rows.count(row => row.term == :spot) == 1
   prove every row in rows {
     row.settlement.date >= today
       and (if row.term.is_forward() { row.days_from_spot > 0 })
@@ -167,6 +158,7 @@ pub fn build(pair: Pair, terms: [Term], now: Moment) -> Ladder {
 }
 
 fn once_each_with_spot(terms: [Term]) -> List<Term> {
+  claim result.has(:spot)
   claim every term: Term {
     result.count_of(term) == if term == :spot or terms.has(term) { 1 } else { 0 }
   }
@@ -203,6 +195,10 @@ fn settle_all(
     each.term.is_explained_by(each.settlement, pair, today, spot.date)
   }
 
+  claim if terms.has(:spot) {
+    any each in result.0 { each.term == :spot }
+  }
+
   claim every each in result.1 { each.term.has_no_date(pair, today, spot.date) }
 
   var dated = List<Dated>(), omitted = List<Omission>()
@@ -210,6 +206,10 @@ fn settle_all(
     invariant every other: Term {
       dated.count(each => each.term == other) + omitted.count(each => each.term == other)
         == terms[..at].count_of(other)
+    }
+
+    invariant if terms[..at].has(:spot) {
+      any each in dated { each.term == :spot }
     }
 
     settlement = term.settle(pair, today, spot) catch reason {

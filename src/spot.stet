@@ -16,6 +16,7 @@ pub spec fn open_days(calendar: Calendar, trade_date: Date, date: Date) -> Int {
 }
 
 pub spec fn has_had_delay(currency: Currency, trade_date: Date, date: Date) -> Bool {
+  opaque
   date >= trade_date and open_days(currency.calendar, trade_date, date) >= currency.delay
 }
 
@@ -79,11 +80,15 @@ pub fn settle(pair: Pair, trade_date: Date) -> Settlement {
 
   rolled = settlement.following(pair.calendars(), ready)
 
+  // The delay in plain days ends no later than spot, so it's in range.
+  prove time.days_between(trade_date, ready) >= max(pair.base.delay, pair.quote.delay)
+  prove trade_date.plus_days(max(pair.base.delay, pair.quote.delay)) is not none
+
   prove every closure in base.skipped { held_up_spot(closure, pair, trade_date, rolled.date) }
   prove every closure in quote.skipped { held_up_spot(closure, pair, trade_date, rolled.date) }
   prove rolled.is_explained(pair.required(), none)
   prove every closure in rolled.moved_by {
-    is_real(closure, pair.required()) and rolled.passed(closure.date, none)
+    is_real(closure, pair.required()) and ready <= closure.date < rolled.date
   }
 
   prove every closure in rolled.moved_by { held_up_spot(closure, pair, trade_date, rolled.date) }
