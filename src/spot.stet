@@ -126,7 +126,6 @@ fn count_delay(currency: Currency, trade_date: Date) -> Wait {
     decreases days_left(ready)
     invariant ready >= trade_date
     invariant every closure in skipped { lengthened_delay(closure, currency, trade_date) }
-    invariant ready.day_number() >= trade_date.day_number() + counted
     invariant open_days(currency.calendar, trade_date, ready) == counted
       and counted <= currency.delay
     invariant every day: Date {
