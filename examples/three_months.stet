@@ -1,7 +1,7 @@
 // Uses the library to find when a three-month EUR/USD forward settles.
+import ladder
 import time
-import /src/desk
-import /src/ladder
+import ladder/desk
 
 const desk_file: [u8] = embed "desk.json"
 

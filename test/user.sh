@@ -22,3 +22,18 @@ diff - printed <<'END'
 SPOT settles on 2027-03-31, 0 days from spot
 3M settles on 2027-06-30, 91 days from spot
 END
+
+run_example by_hand.stet
+diff - printed <<'END'
+Independence Day holds up spot
+Pay USD within 30 minutes
+USD/CAD at 2027-07-02 19:30:00 UTC
+Trade date Fri 2027-07-02, rolls in 1h 30m
+Same-day payment: 30m left (USD 30m SOON, CAD 30m SOON)
+
+TERM  SETTLES         DAYS  STEP  ODD  CUTOFF     MOVED BY
+SPOT  Tue 2027-07-06     0     0   +3  USD 4d 0h  weekend; USD Independence Day (5 Jul)
+
+Days from first to last: 0
+No 1M: the USD calendar doesn't cover 2027-08-06
+END
