@@ -4,7 +4,7 @@ A Stet library, with a small command, that works out when currency trades settle
 
 ## The command
 
-Build it with `stet release -o out/ladder`. It takes `DESK PAIR [TERM...] [--at TIME]`:
+`stet release` builds it as out/ladder. It takes `DESK PAIR [TERM...] [--at TIME]`:
 
     $ out/ladder examples/desk.json EUR/USD TOD TOM 1W 1M 2M 1Y 2Y --at 2027-03-25T14:20:00Z
     EUR/USD at 2027-03-25 14:20:00 UTC
@@ -58,7 +58,9 @@ Each entry in `pairs` is named for two calendars, as in `EUR/USD`, and has:
 
 ## The library
 
-`ladder.build(pair, terms, now)` in [src/ladder.stet](src/ladder.stet) returns the table as data, and `report.text` lays it out. Get a pair from `desk.parse`, or build a [`Pair`](src/pair.stet) yourself. The library reads no file or clock. [examples/three_months.stet](examples/three_months.stet) is a whole program that uses it.
+Add it to a Stet project with `stet add FOLDER fx/ladder`, and import `fx/ladder`, `fx/ladder/desk` or `fx/ladder/report`.
+
+`ladder.build(pair, terms, now)` in [ladder.stet](ladder.stet) returns the table as data, and `report.text` lays it out. Get a pair from `desk.parse`, as [examples/three_months.stet](examples/three_months.stet) does, or build a [`Pair`](src/pair.stet) yourself, as [examples/by_hand.stet](examples/by_hand.stet) does. The library reads no file or clock.
 
 Time zones come from a copy of the tz database that's built in, so rebuild with a newer Stet when a country changes its clocks' rules.
 
@@ -92,6 +94,6 @@ On a thousand random deals, which reach the ends of the calendars, changes of th
 
 On random pairs, that a valid desk's file is accepted, and keeps its rollovers, cutoffs and warnings. On random terms, that each reads back from its text.
 
-By examples: which mistakes in the file are refused, its defaults, and the command's arguments, messages and exit codes. test/run.sh runs the built command on a very large desk.
+By examples: which mistakes in the file are refused, its defaults, and the command's arguments, messages and exit codes. test/run.sh runs the built command on a very large desk, and test/user.sh runs the examples from another project.
 
 Nothing has been compared with a market's published dates, so the model shares this project's reading of the conventions (see NOTES.md).

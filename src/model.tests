@@ -4,7 +4,7 @@ import ./calendar { Calendar, Closure, Weekday }
 import ./cutoff { Cutoff, TimeLeft }
 import ./daily_time { DailyTime }
 import ./deals { Deal, after }
-import ./ladder { Ladder }
+import ../ladder { Ladder }
 import ./pair { Currency, Pair }
 import ./samples
 import ./term { Term }

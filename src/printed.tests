@@ -3,8 +3,8 @@ import time { Date }
 import ./calendar { Closure }
 import ./cutoff { Cutoff }
 import ./deals
-import ./ladder { Ladder, Row }
-import ./report
+import ../ladder { Ladder, Row }
+import ../report
 import ./term { Term }
 
 // The ladder of one of the deals, and the lines that it prints as.

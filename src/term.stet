@@ -187,7 +187,8 @@ pub proof fn is_ahead_and_covered(
   }
 }
 
-pub fn Term.settle(self, pair: Pair, trade_date: Date, spot: Settlement) -> Settlement {
+pub fn Term.settle(self, pair: Pair, trade_date: Date, spot: Settlement) -> Settlement
+    fails NoDate {
   proved require pair.is_open(spot.date)
   claim if succeeds { @allows(pair, trade_date, spot.date, result.date) }
   claim if succeeds and explains_spot(spot, pair, trade_date) {

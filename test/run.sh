@@ -3,6 +3,10 @@
 # 100 years of holidays, all 11,175 of their pairs, and a term for every day of 30 years.
 set -eu
 
+scratch=$(mktemp -d)
+trap 'rm -rf "$scratch"' EXIT
+cd "$scratch"
+
 awk 'BEGIN {
   time = "{\"time\": \"17:00\", \"zone\": \"America/New_York\"}"
   printf "{\"calendars\": {"

@@ -3,12 +3,11 @@
 // The command that drives the library. Only this module reads a file or the clock.
 import cli
 import io
+import ladder { Term, standard_terms }
 import system
 import time
-import ./desk
-import ./ladder
-import ./report
-import ./term { Term, standard_terms }
+import ladder/desk
+import ladder/report
 
 // Prints a currency pair's settlement dates, with day counts, holidays and payment cutoffs.
 data Options {

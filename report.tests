@@ -1,4 +1,4 @@
-import ./samples { daily, eur_usd, moment }
+import ./src/samples { daily, eur_usd, moment }
 
 test "the table shows day counts, odd days, cutoffs and what moved each date" {
   pair = eur_usd(eur: ["2027-03-29"], usd: ["2027-05-31"])

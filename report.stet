@@ -1,11 +1,12 @@
 // Lays a ladder out as a table for a trader to read.
+
+pub module
+
 import printf
 import time { Date }
 import unicode
 import zone
-import ./cutoff { Cutoff }
-import ./ladder { Ladder, Row }
-import ./settlement { Settlement }
+import ./ladder { Cutoff, Ladder, Row, Settlement }
 
 table Column | heading: Str | align: unicode.Align {
   term       | "TERM"       | :left

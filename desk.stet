@@ -1,10 +1,11 @@
 // Reads the calendars and pairs that a desk supplies, from JSON. README.md describes the file.
+
+pub module
+
 import json { Json }
 import time { Date, TimeOfDay }
 import tzdata
-import ./calendar { Calendar, Period, Weekday }
-import ./daily_time { DailyTime }
-import ./pair { Currency, MonthRoll, Pair, Rollover }
+import ./ladder { Calendar, Currency, DailyTime, MonthRoll, Pair, Period, Rollover, Weekday }
 
 // The pairs, by names such as EUR/USD, in the file's order.
 pub data Desk { pairs: Map<Text, Pair> }
@@ -38,7 +39,7 @@ data PairEntry {
 data RolloverEntry { time: TimeOfDay, zone: Text, next_day: Bool = false }
 
 // Checks the whole file, so that a mistake shows before anyone asks for the pair that has it.
-pub fn parse(source: [u8]) -> Desk {
+pub fn parse(source: [u8]) -> Desk fails Invalid {
   claim never panics
   claim if succeeds {
     json.decode_strict<DeskFile>(source) returns file and is_desk_of(result, file)

@@ -1,5 +1,6 @@
-import ./deals
-import ./samples { day, moment }
+import ./src/deals
+import ./src/samples { day, moment }
+import ./src/calendar
 
 const small: Str = `
   {

@@ -1,13 +1,39 @@
 // The ladder: a table of one pair's settlement dates, as they stand at one moment.
+
+pub module
+
 import time { Date, days_between }
-import ./calendar
-import ./cutoff { Cutoff, is_binding, is_earlier, is_later }
-import ./dates { NoDate }
-import ./pair { Pair }
-import ./settlement { Settlement }
-import ./spot { could_be_spot, explains_spot, is_spot }
-import ./term { Term }
-import ./trade_date { is_trade_date, rollover_of }
+import ./src/calendar
+import ./src/cutoff { is_binding, is_earlier, is_later }
+import ./src/daily_time
+import ./src/dates
+import ./src/pair
+import ./src/settlement
+import ./src/spot { could_be_spot, explains_spot, is_spot }
+import ./src/term
+import ./src/trade_date { is_trade_date, rollover_of }
+
+// What a ladder is built from.
+pub type Calendar = calendar.Calendar
+pub type Count = term.Count
+pub type Currency = pair.Currency
+pub type DailyTime = daily_time.DailyTime
+pub type MonthRoll = pair.MonthRoll
+pub type Pair = pair.Pair
+pub type Period = calendar.Period
+pub type Rollover = pair.Rollover
+pub type Term = term.Term
+pub type Weekday = calendar.Weekday
+
+pub const standard_terms: List<Term> = term.standard_terms
+
+// What its rows are made of.
+pub type Closure = calendar.Closure
+pub type Cutoff = cutoff.Cutoff
+pub type MonthRule = settlement.MonthRule
+pub type NoDate = dates.NoDate
+pub type Settlement = settlement.Settlement
+pub type TimeLeft = cutoff.TimeLeft
 
 pub data Row {
   term: Term,
@@ -42,7 +68,7 @@ pub fn Ladder.span(self) -> Int {
 // Builds the ladder for deals made at `now`. It always has spot, whether or not that's in `terms`,
 // and fails unless the calendars cover the trade date and spot. Any other term without a date is
 // listed in `omitted`.
-pub fn build(pair: Pair, terms: [Term], now: Moment) -> Ladder {
+pub fn build(pair: Pair, terms: [Term], now: Moment) -> Ladder fails NoDate {
   claim never panics
   claim terminates
 

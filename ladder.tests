@@ -1,4 +1,4 @@
-import ./samples { calendar_of, day, eur_usd, moment, pair_of }
+import ./src/samples { calendar_of, day, eur_usd, moment, pair_of }
 
 // Each row's term, date, days from spot and days from the row above.
 fn Ladder.summary(self) -> List<Text> {
