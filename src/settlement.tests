@@ -40,3 +40,10 @@ test "a month with no open day gives no date, and not one in another month" {
   expect modified_following(closed, day("2027-02-10")) fails :month_closed(_)
   expect month_end(closed, day("2027-02-10")) fails :month_closed(_)
 }
+
+test "a holiday on another calendar's weekend isn't shown" {
+  usd_and_sar = [calendar_of("USD", ["2027-12-24"]), calendar_of("SAR", [], [:fri, :sat])]
+  found = following(usd_and_sar, day("2027-12-24"))
+  expect found.date == day("2027-12-27")
+  expect holidays_in(found.moved_by).is_empty()
+}

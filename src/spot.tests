@@ -48,3 +48,13 @@ test "with no delay, spot is the trade date if that's open" {
 test "there's no spot beyond the holiday lists" {
   expect settle(eur_usd(), day("2028-12-28")) fails :not_covered("EUR", _)
 }
+
+test "a holiday isn't shown if it only lengthens a delay into the other currency's weekend" {
+  riyal = calendar_of("SAR", ["2027-09-23"], [:fri, :sat])
+  expect spot_of(pair_of(calendar_of("USD", []), riyal, (1, 2)), "2027-09-22") == ["2027-09-27"]
+}
+
+test "a US holiday on the next working day isn't shown just because another follows it" {
+  expect spot_of(eur_usd(usd: ["2027-01-05", "2027-01-06"]), "2027-01-04")
+    == ["2027-01-07", "2027-01-06 USD"]
+}
