@@ -7,7 +7,9 @@ import ./deals { Deal, after }
 import ../ladder { Ladder }
 import ./pair { Currency, Pair }
 import ./samples
+import ./settlement { Settlement }
 import ./term { Term }
+import ./spot
 
 fn required(pair: Pair) -> List<Calendar> {
   [pair.base.calendar, pair.quote.calendar] + pair.also_open
@@ -215,20 +217,56 @@ fn keep_only(edit calendar: Calendar, shown: [Closure]) {
   calendar.holidays = Frozen.of(kept)
 }
 
+fn with_only(pair: Pair, holidays: [Closure]) -> Pair {
+  var bare = copy pair
+  keep_only(edit bare.base.calendar, holidays)
+  keep_only(edit bare.quote.calendar, holidays)
+  for edit other in bare.also_open { keep_only(edit other, holidays) }
+  bare
+}
+
 test "the holidays shown for a date and for spot are real, and enough to put it there" {
   deal = deals.draw(each(0..deals.count))
   (built, _) = ladder_and_model(deal) else return
   spot = built.rows.first_where(row => row.term == :spot) else panic("a ladder has spot")
   for row in built.rows {
-    shown = spot.settlement.moved_by + row.settlement.moved_by
-    var bare = copy deal.pair
-    keep_only(edit bare.base.calendar, shown)
-    keep_only(edit bare.quote.calendar, shown)
-    for edit other in bare.also_open { keep_only(edit other, shown) }
-
+    bare = with_only(deal.pair, spot.settlement.moved_by + row.settlement.moved_by)
     again = ladder.build(bare, [row.term], deal.now)
     expect again.rows.first_where(each => each.term == row.term)?.settlement.date
       == row.settlement.date
+  }
+}
+
+// Where the term would settle for another pair. Only spot's own row lets spot move.
+fn date_for(pair: Pair, term: Term, built: Ladder) -> Date? {
+  if term == :spot { return spot.settle(pair, built.trade_date).date }
+  same_spot = Settlement { date: built.spot_date, unadjusted: built.spot_date, moved_by: [] }
+  term.settle(pair, built.trade_date, same_spot).date catch _ { none }
+}
+
+// This doesn't rely on the model. Either of two holidays may be enough to move a date, so it tries
+// every choice among those shown, and leaves the rows with too many choices to the model.
+test "each holiday shown moves the date, alone or with some of the others" {
+  deal = deals.draw(each(0..deals.count))
+  built = ladder.build(deal.pair, deal.terms, deal.now) catch :not_covered(_, _) { return }
+  for row in built.rows {
+    shown = row.settlement.moved_by.filter(closure => closure.holiday is not none)
+    if shown.is_empty() or shown.size > 8 { continue }
+
+    // Each bit of a choice says whether one of the holidays is kept.
+    choices = List.filled_by(1 << shown.size, choice => choice)
+    dates = choices.map(choice => {
+      var kept = List<Closure>()
+      for bit, holiday in shown {
+        if (choice & (1 << bit)) != 0 { kept.push(holiday) }
+      }
+
+      date_for(with_only(deal.pair, kept), row.term, built)
+    })
+
+    for bit, _ in shown {
+      expect choices.any(choice => dates[choice] != dates[choice ^ (1 << bit)])
+    }
   }
 }
 
