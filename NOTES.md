@@ -26,8 +26,9 @@
 - A term only takes its month's last open day if the calendars cover that month to its end, even when the days left are a weekend.
 - `end_of_month` applies under either `month_roll`.
 - For spot, ODD is measured from the trade date plus the longer delay, in plain days.
-- A row shows the holidays on the days that its date was moved past. Under `end_of_month` it also shows those that made spot the last open day of its month.
-- The holidays that moved spot are shown on spot's row only, and of those in the delay, just the ones of the currency that was ready last. A holiday on its own calendar's weekend is shown as the weekend.
+- A row shows the holidays on the days that its date was moved past. One on any of the pair's calendars' weekends is shown as the weekend. If either of two holidays would have been enough, both may be shown.
+- Under `end_of_month` a row also shows the holidays that made spot the last open day of its month, unless the term would have gone to its month's end anyway.
+- The holidays that moved spot are shown on spot's row only, and of those in the delay, just the ones of the currency that was ready last. One that lengthened a delay without keeping spot off any day isn't shown.
 - Spot is always in the ladder. A term that's asked for twice appears once, 12M prints as 1Y, and 1D as SN.
 - A term with no date is listed below the table with the reason, and the command still exits with 0.
 - A mistake anywhere in the desk's file refuses all of it. That includes an unknown field, a repeated name, date or weekend day, a holiday outside `covers` and a weekend of seven days.

@@ -76,7 +76,7 @@ Of `ladder.build`, for any pair, terms and time:
 - A term in months is on the one day that `month_roll` and `end_of_month` give it, and so in its target month when they demand it. It only turns back from the end of a month that the calendars cover.
 - No date is before the trade date, and every forward is after spot.
 - The rows are in order of date, the day counts are the true distances, and the steps add up exactly to the days from the first row to the last. The odd days are measured from the plain calendar's date.
-- Each row but spot's has the month rule that applied, every weekend and holiday on the days that it was moved past or that made spot the end of its month under `end_of_month`, and no others. Each one on spot's row is real, and lengthened a currency's delay or closed a day that could have been spot.
+- Each row but spot's has the month rule that applied, and every weekend and holiday on the days that it was moved past, apart from a holiday on any of the calendars' weekends. Under `end_of_month` it has those that made spot the end of its month too, unless `month_roll` alone gives the same date. It has no others. Each one on spot's row is real, and lengthened a currency's delay or closed a day that could have been spot.
 - The time left in each row, and for same-day payment, runs to the earlier of the two cutoffs, and there's none once either has come. Each cutoff names its own currency, and is `SOON` just when that currency's warning has begun.
 - A rollover or a cutoff is the first moment at which its zone's clocks show that time on that date, if they ever do. This leaves out the years 0 and 9999, and takes the tz database as given.
 
@@ -88,6 +88,7 @@ Of `desk.parse` and `report.text`:
 ### Only tested
 On a thousand random deals, which reach the ends of the calendars, changes of the clocks, and the stroke of a rollover or a cutoff. These are compared with a plain model, which checks most of the above again:
 - That spot's row has all the holidays that it should, and only those of the currency that was ready last. That no holiday is shown twice, and that those shown are enough to put each date where it is.
+- That each holiday shown moves its row's date, alone or with some of the others. Every choice among them is tried, on rows with up to eight.
 - A rollover or a cutoff at a time that the clocks skip.
 - The reason that's given for a term with no date.
 - The printed page, which is read back and compared with the ladder: its heading, every cell under its own column, the span, and the terms with no date.

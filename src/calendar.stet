@@ -38,6 +38,16 @@ pub spec fn is_weekend_day(calendar: Calendar, date: Date) -> Bool {
   any day in calendar.weekend { day.number == date.weekday() }
 }
 
+pub spec fn is_weekend_day_in(calendars: [Calendar], date: Date) -> Bool {
+  any calendar in calendars { is_weekend_day(calendar, date) }
+}
+
+pub fn is_any_weekend(calendars: [Calendar], date: Date) -> Bool {
+  claim result == is_weekend_day_in(calendars, date)
+
+  calendars.any(calendar => calendar.is_weekend(date))
+}
+
 pub spec fn all_open(calendars: [Calendar], date: Date) -> Bool {
   every calendar in calendars { calendar.is_open(date) }
 }
@@ -153,14 +163,17 @@ pub spec fn is_closure_of(closure: Closure, calendar: Calendar) -> Bool {
     and if closure.holiday is some(name) { calendar.holidays.get(closure.date) == name }
 }
 
+// Nor does one on another calendar's weekend, when the pair couldn't have settled anyway.
 pub spec fn is_real(closure: Closure, calendars: [Calendar]) -> Bool {
-  any calendar in calendars { is_closure_of(closure, calendar) }
+  (closure.holiday is none or not is_weekend_day_in(calendars, closure.date))
+    and any calendar in calendars { is_closure_of(closure, calendar) }
 }
 
-// Whether `shown` has an entry for each of the calendars whose banks are shut on `date`.
+// Whether `shown` has each calendar's weekend on `date`, or if there's none, each one's holiday.
 pub spec fn accounts_for(shown: [Closure], calendars: [Calendar], date: Date) -> Bool {
   every calendar in calendars {
-    if is_weekend_day(calendar, date) or calendar.holidays.has(date) {
+    if is_weekend_day(calendar, date)
+        or (calendar.holidays.has(date) and not is_weekend_day_in(calendars, date)) {
       any closure in shown { closure.date == date and is_closure_of(closure, calendar) }
     }
   }
@@ -184,5 +197,15 @@ pub fn closures(calendars: [Calendar], first: Date, last: Date) -> List<Closure>
     if first <= day <= last { accounts_for(result, calendars, day) }
   }
 
-  first.through(last).flat_map(date => calendars.filter_map(calendar => calendar.closure(date)))
+  first.through(last).flat_map(date => closures_on(calendars, date))
+}
+
+fn closures_on(calendars: [Calendar], date: Date) -> List<Closure> {
+  claim every closure in result { closure.date == date and is_real(closure, calendars) }
+  claim accounts_for(result, calendars, date)
+
+  is_weekend = is_any_weekend(calendars, date)
+  calendars
+    .filter_map(calendar => calendar.closure(date))
+    .filter(closure => closure.holiday is none or not is_weekend)
 }

@@ -279,25 +279,41 @@ fn holidays_on(calendars: [Calendar], days: [Date]) -> List<Text> {
   )
 }
 
-// The holidays in the delay of the currency that's ready last, and those between then and spot.
-fn Model.spot_holidays(self) -> List<Text> {
-  currencies = [@pair.base, @pair.quote]
-  ready = max(model_ready(@pair.base, @trade_date), model_ready(@pair.quote, @trade_date))
-  slowest =
-    currencies.filter(each => model_ready(each, @trade_date) == ready).map(each => each.calendar)
-  delay = after(@trade_date, 1).through(ready)
+// Those of the days that are nobody's weekend.
+fn Model.weekdays(self, days: [Date]) -> List<Date> {
+  days.filter(date => not required(@pair).any(each => rests(each, date)))
+}
 
-  // If one took that long without a holiday, the other's holidays made no difference.
-  is_explained = slowest.any(each => holidays_on([each], delay).is_empty())
-  holidays_on(if is_explained { [] } else { slowest }, delay)
-    + holidays_on(required(@pair), ready.through(@spot))
+// The holidays in the currency's delay that kept spot off one of the days in `missed`.
+fn delay_holidays(currency: Currency, delay: [Date], missed: [Date]) -> List<Text> {
+  own = currency.calendar
+  days = delay.filter(date => missed.any(day => day == date or (day > date and works(own, day))))
+  holidays_on([own], days)
+}
+
+// The holidays of the currency that's ready last, and those between then and spot.
+fn Model.spot_holidays(self) -> List<Text> {
+  bare = with_only(@pair, [])
+  earliest = max(model_ready(bare.base, @trade_date), model_ready(bare.quote, @trade_date))
+  ready = max(model_ready(@pair.base, @trade_date), model_ready(@pair.quote, @trade_date))
+  missed = @weekdays(earliest.through(after(ready, -1)))
+  in_delay = [@pair.base, @pair.quote]
+    .filter(each => model_ready(each, @trade_date) == ready)
+    .flat_map(each => delay_holidays(each, after(@trade_date, 1).through(ready), missed))
+  in_delay.sorted() + holidays_on(required(@pair), @weekdays(ready.through(@spot)))
 }
 
 fn rest_of_month(date: Date) -> List<Date> { date.through(date.year_month().last_day()) }
 
+// Whether `month_roll` alone could stop short of the month's last weekday, or leave the month.
+fn Model.needs_month_end_rule(self, term: Term, date: Date) -> Bool {
+  end = @plain_end(term)
+  @weekdays(rest_of_month(end)).size > 1 or (@pair.month_roll == :following and date < end)
+}
+
 fn Model.holidays(self, term: Term, date: Date) -> List<Text> {
   if term == :spot { return @spot_holidays() }
-  passed = if @follows_month_end(term) {
+  passed = if @follows_month_end(term) and @needs_month_end_rule(term, date) {
     rest_of_month(@spot) + rest_of_month(date)
   } else if @turns_back(term) {
     rest_of_month(date)
@@ -305,7 +321,7 @@ fn Model.holidays(self, term: Term, date: Date) -> List<Text> {
     @plain_end(term).through(date)
   }
 
-  holidays_on(required(@pair), passed)
+  holidays_on(required(@pair), @weekdays(passed))
 }
 
 test "a row shows the holidays on the days that it was moved past, once each, and no others" {
@@ -320,16 +336,16 @@ fn reopen(edit calendar: Calendar, date: Date) {
   calendar.holidays.edit_value(holidays => { _ = holidays.swap_remove(date) })
 }
 
-// This doesn't rely on the model. Spot is left out, since a holiday can lengthen a delay that then
-// ends on a day which is closed anyway.
+// This doesn't rely on the model. Spot is left out, since a holiday that it doesn't show can hold
+// it up just as long as one that it does.
 test "a term would be different if banks opened on a holiday that it shows" {
   deal = deals.draw(each(0..deals.count))
   built = ladder.build(deal.pair, deal.terms, deal.now) catch :not_covered(_, _) { return }
   for row in built.rows.filter(row => row.term != :spot) {
-    // No weekend can be opened. The first and the last are where a stray holiday would be.
+    // The first and the last are where a stray holiday would be.
     days = row.settlement.moved_by
+      .filter(closure => closure.holiday is not none)
       .map(closure => closure.date)
-      .filter(date => not required(deal.pair).any(each => rests(each, date)))
     for date in days.first_items(1) + days.last_items(1) {
       var opened = copy deal.pair
       reopen(edit opened.base.calendar, date)

@@ -1,6 +1,8 @@
 // The spot date, which is a pair's standard settlement date.
 import time { Date }
-import ./calendar { Calendar, Closure, can_settle, closures, is_closure_of, is_real }
+import ./calendar {
+  Calendar, Closure, can_settle, closures, is_any_weekend, is_closure_of, is_real,
+}
 import ./dates { add_days, days_left, next_day }
 import ./pair { Currency, Pair, is_covered, is_working_day }
 import ./settlement { Settlement }
@@ -78,7 +80,8 @@ pub fn settle(pair: Pair, trade_date: Date) -> Settlement {
     }
   }
 
-  rolled = settlement.following(pair.calendars(), ready)
+  calendars = pair.calendars()
+  rolled = settlement.following(calendars, ready)
 
   // The delay in plain days ends no later than spot, so it's in range.
   prove time.days_between(trade_date, ready) >= max(pair.base.delay, pair.quote.delay)
@@ -93,15 +96,21 @@ pub fn settle(pair: Pair, trade_date: Date) -> Settlement {
 
   prove every closure in rolled.moved_by { held_up_spot(closure, pair, trade_date, rolled.date) }
 
+  earliest = max(base.ready_if_no_holidays, quote.ready_if_no_holidays)
+  in_delay = held_up_by(
+    base.without_idle_holidays(pair.base.calendar, calendars, earliest),
+    quote.without_idle_holidays(pair.quote.calendar, calendars, earliest),
+  )
+
   Settlement {
     date: rolled.date,
     unadjusted: add_days(trade_date, max(pair.base.delay, pair.quote.delay)),
-    moved_by: held_up_by(base, quote) + rolled.moved_by,
+    moved_by: in_delay + rolled.moved_by,
   }
 }
 
 // The day on which one currency's delay ends, and the days that didn't count toward it.
-data Wait { ready: Date, skipped: List<Closure> }
+data Wait { ready: Date, ready_if_no_holidays: Date, skipped: List<Closure> }
 
 fn count_delay(currency: Currency, trade_date: Date) -> Wait {
   claim if succeeds {
@@ -122,6 +131,7 @@ fn count_delay(currency: Currency, trade_date: Date) -> Wait {
 
   own = [currency.calendar]
   var ready = trade_date, counted = 0, skipped = List<Closure>()
+  var ready_if_no_holidays = trade_date, weekdays = 0
   while counted < currency.delay {
     decreases days_left(ready)
     invariant ready >= trade_date
@@ -134,6 +144,10 @@ fn count_delay(currency: Currency, trade_date: Date) -> Wait {
 
     ready = next_day(ready)
     if can_settle(own, ready) { counted += 1 } else { skipped.extend(closures(own, ready, ready)) }
+    if weekdays < currency.delay and not currency.calendar.is_weekend(ready) {
+      weekdays += 1
+      ready_if_no_holidays = ready
+    }
   }
 
   prove every day: Date {
@@ -142,7 +156,7 @@ fn count_delay(currency: Currency, trade_date: Date) -> Wait {
     open_days_never_fall(currency.calendar, trade_date, ready, day)
   }
 
-  Wait { ready, skipped }
+  Wait { ready, ready_if_no_holidays, skipped }
 }
 
 proof fn open_days_never_fall(calendar: Calendar, trade_date: Date, earlier: Date, later: Date) {
@@ -154,6 +168,21 @@ proof fn open_days_never_fall(calendar: Calendar, trade_date: Date, earlier: Dat
   if earlier < later and later.plus_days(-1) is some(day_before) {
     open_days_never_fall(calendar, trade_date, earlier, day_before)
   }
+}
+
+// But for holidays, spot could be on any day from `earliest` that's nobody's weekend. A holiday is
+// idle unless it closed one of those days, or left its currency still waiting on one.
+fn Wait.without_idle_holidays(self, own: Calendar, calendars: [Calendar], earliest: Date) -> Wait {
+  claim every closure in result.skipped { @skipped.has(closure) }
+
+  last_missed = earliest.through(@ready)
+    .last_where(day => day < @ready and own.is_open(day) and not is_any_weekend(calendars, day))
+  skipped = @skipped.filter(
+    closure => closure.holiday is none
+      or (closure.date >= earliest and not is_any_weekend(calendars, closure.date))
+      or (last_missed is some(day) and closure.date < day)
+  )
+  Wait { ..self, skipped }
 }
 
 // Only the currency that's ready last holds up spot. In a tie, one currency's holidays made no

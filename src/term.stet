@@ -1,6 +1,6 @@
 // Terms such as TOM, 1W and 3M, and the date on which each one settles.
 import time { Date }
-import ./calendar { can_settle, closures }
+import ./calendar { can_settle, closures, is_any_weekend }
 import ./dates { NoDate, add_days, add_months, month_number, next_day }
 import ./pair { Pair }
 import ./settlement { Settlement, following }
@@ -154,7 +154,19 @@ pub spec fn Term.is_explained_by(
   if self == :spot { return explains_spot(found, pair, trade_date) }
   @plainly_ends(trade_date, spot, found.unadjusted)
     and names_month_rule(found, self is :months(_) and must_end_month(pair, spot))
-    and found.is_explained(pair.required(), spot)
+    and shows_closures(found, pair, spot)
+}
+
+// The closures that made spot the end of its month may be left out, but only if `month_roll` gives
+// the same date by itself.
+pub spec fn shows_closures(found: Settlement, pair: Pair, spot: Date) -> Bool {
+  found.is_explained(pair.required(), spot)
+    or (found.is_explained(pair.required(), none) and is_rolled_plainly(found, pair))
+}
+
+pub spec fn is_rolled_plainly(found: Settlement, pair: Pair) -> Bool {
+  is_first_open_after(pair, found.unadjusted, 0, found.date)
+    or (pair.month_roll == :modified_following and found.date < found.unadjusted)
 }
 
 pub spec fn names_month_rule(found: Settlement, is_end_to_end: Bool) -> Bool {
@@ -222,7 +234,7 @@ fn months_after(pair: Pair, spot: Date, count: Count) -> Settlement {
       and names_month_rule(result, must_end_month(pair, spot))
   }
 
-  claim if succeeds { result.is_explained(pair.required(), spot) }
+  claim if succeeds { shows_closures(result, pair, spot) }
   claim if fails {
     every day: Date {
       not (pair.is_open(day) and is_months_after(pair, spot, count, day))
@@ -232,14 +244,34 @@ fn months_after(pair: Pair, spot: Date, count: Count) -> Settlement {
   calendars = pair.calendars()
   unadjusted = add_months(spot, count)
   if pair.end_of_month and settlement.ends_month(calendars, spot) {
+    last = settlement.month_end(calendars, unadjusted)
+    if ends_month_anyway(pair, last) { return last }
+
     // The closures that made spot the end of its own month have moved this date too.
     after_spot = closures(calendars, spot, spot.year_month().last_day())
-    last = settlement.month_end(calendars, unadjusted)
-    return Settlement { ..last, moved_by: after_spot + last.moved_by }
+    found = Settlement { ..last, moved_by: after_spot + last.moved_by }
+    prove found.is_explained(calendars, spot)
+    return found
   }
 
   match pair.month_roll {
     :following => following(calendars, unadjusted)
     :modified_following => settlement.modified_following(calendars, unadjusted)
   }
+}
+
+// Whether the term would take its month's last open day without the end-of-month rule. It would if
+// there's at most one day left in the month that it could roll to, and it doesn't roll past that.
+fn ends_month_anyway(pair: Pair, last: Settlement) -> Bool {
+  proved require pair.is_open(last.date), month_number(last.date) == month_number(last.unadjusted)
+  claim if result { is_rolled_plainly(last, pair) }
+
+  calendars = pair.calendars()
+  weekdays = last.unadjusted.through(last.unadjusted.year_month().last_day())
+    .filter(day => not is_any_weekend(calendars, day))
+  prove every day: Date {
+    if last.unadjusted <= day <= last.date and pair.is_open(day) { weekdays.has(day) }
+  }
+
+  weekdays.size <= 1 and (pair.month_roll == :modified_following or last.date >= last.unadjusted)
 }
