@@ -1,4 +1,4 @@
-import ./src/samples { calendar_of, day, eur_usd, moment, pair_of }
+import ./src/samples { calendar_of, day, eur_usd, holidays_in, moment, pair_of }
 
 // Each row's term, date, days from spot and days from the row above.
 fn Ladder.summary(self) -> List<Text> {
@@ -58,4 +58,11 @@ test "each row counts down to its own cutoff" {
 test "there's no same-day payment when any required calendar is closed" {
   pair = Pair { ..eur_usd(), also_open: [calendar_of("GBP", ["2027-01-07"])] }
   expect build(pair, [], moment("2027-01-07T12:00:00Z")).same_day is none
+}
+
+test "a pair built by hand with its own currency in also_open shows a holiday once" {
+  pair = eur_usd(usd: ["2027-01-18"])
+  again = Pair { ..pair, also_open: [pair.quote.calendar] }
+  spot = build(again, [], moment("2027-01-14T12:00:00Z")).rows[0]
+  expect holidays_in(spot.settlement.moved_by) == ["2027-01-18 USD"]
 }
