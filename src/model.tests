@@ -332,6 +332,15 @@ test "a row shows the holidays on the days that it was moved past, once each, an
   }
 }
 
+test "requiring a calendar that's required already changes nothing" {
+  deal = deals.draw(each(0..deals.count))
+  built = ladder.build(deal.pair, deal.terms, deal.now) catch :not_covered(_, _) { return }
+  for again in required(deal.pair) {
+    pair = Pair { ..deal.pair, also_open: deal.pair.also_open + [again] }
+    expect ladder.build(pair, deal.terms, deal.now) == built
+  }
+}
+
 fn reopen(edit calendar: Calendar, date: Date) {
   calendar.holidays.edit_value(holidays => { _ = holidays.swap_remove(date) })
 }
