@@ -87,7 +87,7 @@ Of `desk.parse` and `report.text`:
 
 ### Only tested
 On a thousand random deals, which reach the ends of the calendars, changes of the clocks, and the stroke of a rollover or a cutoff. These are compared with a plain model, which checks most of the above again:
-- That spot's row has all the holidays that it should, and only those of the currency that was ready last. That no holiday is shown twice, and that those shown are enough to put each date where it is.
+- That spot's row has all the holidays that it should, and only those of the currency that was ready last. That no holiday is shown twice, even if its calendar is required twice, and that those shown are enough to put each date where it is.
 - That each holiday shown moves its row's date, alone or with some of the others. Every choice among them is tried, on rows with up to eight.
 - A rollover or a cutoff at a time that the clocks skip.
 - The reason that's given for a term with no date.

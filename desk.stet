@@ -131,8 +131,6 @@ fn read_pair(name: Str, entry: PairEntry, markets: Map<Text, Market>) -> Pair {
     fail Invalid { place: "{place}.also_open", reason: "{other} appears twice" }
   }
 
-  // The pair's own calendars are required anyway, and a second copy would repeat their holidays.
-  others = entry.also_open.filter(other => other != base and other != quote)
   rollover = entry.rollover
   Pair {
     base: read_currency(base, entry, markets, place),
@@ -141,7 +139,7 @@ fn read_pair(name: Str, entry: PairEntry, markets: Map<Text, Market>) -> Pair {
       at: read_daily_time(rollover.time, rollover.zone, "{place}.rollover"),
       next_day: rollover.next_day,
     },
-    also_open: find_calendars(others, markets, place),
+    also_open: find_calendars(entry.also_open, markets, place),
     month_roll: entry.month_roll,
     end_of_month: entry.end_of_month,
   }
@@ -220,10 +218,8 @@ spec fn follows_entry(pair: Pair, name: Str, entry: PairEntry) -> Bool {
   base = pair.base.calendar.name
   quote = pair.quote.calendar.name
   name.bytes == base.bytes + "/" + quote.bytes
-    and (every other in pair.also_open { entry.also_open.has(other.name) })
-    and (every other in entry.also_open {
-      other == base or other == quote or any calendar in pair.also_open { calendar.name == other }
-    })
+    and pair.also_open.size == entry.also_open.size
+    and (every i, other in pair.also_open { other.name == entry.also_open[i] })
     and entry.delays.get(base) == pair.base.delay
     and entry.delays.get(quote) == pair.quote.delay
     and pair.month_roll == entry.month_roll

@@ -204,8 +204,12 @@ fn closures_on(calendars: [Calendar], date: Date) -> List<Closure> {
   claim every closure in result { closure.date == date and is_real(closure, calendars) }
   claim accounts_for(result, calendars, date)
 
+  // A pair may require a calendar twice, as when every pair has USD in `also_open`.
+  found = Set.of(calendars.filter_map(calendar => calendar.closure(date))).keys()
+  prove every calendar in calendars {
+    if calendar.closure(date) is some(closure) { found.has(closure) }
+  }
+
   is_weekend = is_any_weekend(calendars, date)
-  calendars
-    .filter_map(calendar => calendar.closure(date))
-    .filter(closure => closure.holiday is none or not is_weekend)
+  found.filter(closure => closure.holiday is none or not is_weekend)
 }
