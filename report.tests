@@ -34,6 +34,12 @@ test "same-day payment is too late once one cutoff is missed, and is none on a h
     == "none, banks are closed"
 }
 
+test "a holiday in another year than its row's date has its year" {
+  built = ladder.build(eur_usd(usd: ["2027-05-31"]), [:months(12)], moment("2027-05-26T12:00:00Z"))
+  expect cell(built.rows[1], :date) == "Wed 2028-05-31"
+  expect cell(built.rows[1], :moved_by) == "month end; weekend; USD USD holiday (31 May 2027)"
+}
+
 test "time left is rounded down" {
   expect [59.9s, 119s, 3599s, 1h, 86_399s, 49.9h].map(duration_text)
     == ["59s", "1m", "59m", "1h 00m", "23h 59m", "2d 1h"]
