@@ -54,18 +54,28 @@ fn cells_of(line: Str, headings: Str) -> List<Text> {
   List.filled_by(7, i => "{padded[edges[i]..edges[i + 1]].trim()}")
 }
 
-fn holiday_text(closure: Closure) -> Text? {
-  month = time.month_names[closure.date.month - 1][..3]
-  "{closure.calendar} {try closure.holiday} ({closure.date.day} {month})"
+// A reader takes a holiday with no year to be in the year of the date beside it.
+fn read_holiday(text: Str, beside: Date) -> Closure? {
+  (named, when) = text.cut_text(" (")
+  (calendar, name) = named.cut(' ')
+  parts = (try (try when).strip_suffix(")")).words().list()
+  year = if parts.size == 2 { beside.year } else { try parts[2..].join(" ").to_int() }
+  month = try time.month_names.find_where(each => each[..3] == parts[1])
+  Closure { date: try Date.of(year, month + 1, try parts[0].to_int()), calendar, holiday: try name }
 }
 
 fn check_reasons(text: Str, row: Row) {
   reasons: List<Text> = text.split(';').map(part => "{part.trim()}").filter(part => part != "")
-  holidays = row.settlement.moved_by.filter_map(holiday_text)
+  holidays = row.settlement.moved_by.filter(closure => closure.holiday is not none)
   expect reasons.has("month end") == (row.settlement.month_rule == :month_end)
   expect reasons.has("kept in month") == (row.settlement.month_rule == :kept_in_month)
   expect reasons.has("weekend") == (holidays.size < row.settlement.moved_by.size)
-  expect reasons.filter(each => each is not "month end" | "kept in month" | "weekend") == holidays
+
+  named = reasons.filter(each => each is not "month end" | "kept in month" | "weekend")
+  expect named.size == holidays.size
+  for i, each in named {
+    expect read_holiday(each, row.settlement.date) == holidays[i]
+  }
 }
 
 test "each line of the table reads back as its row" {
