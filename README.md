@@ -31,7 +31,7 @@ A term is `TOD` (the trade date), `TOM` (the next open day), `SPOT`, `SN` (the o
 | STEP | Days from the row above |
 | ODD | How many days longer or shorter the term is than by the plain calendar |
 | CUTOFF | The currency whose cutoff comes first on that date, and the time left, with `SOON` or `MISSED` |
-| MOVED BY | The month rule, weekend and holidays that put the date there |
+| MOVED BY | The month rule, weekend and holidays that put the date there. A holiday has its year if that isn't the date's |
 
 It exits with 1 if the calendars don't cover the trade date and spot, 2 for a mistake in the arguments or the desk's file, and 3 if the output couldn't be written.
 

@@ -129,7 +129,9 @@ fn reasons(settlement: Settlement) -> List<Text> {
   if settlement.moved_by.any(closure => closure.holiday is none) { found.push("weekend") }
   for closure in settlement.moved_by {
     name = closure.holiday else continue
-    found.push("{closure.calendar} {name} ({zone.format("%-d %b", closure.date.start_of_day())})")
+    day = zone.format("%-d %b", closure.date.start_of_day())
+    year = if closure.date.year == settlement.date.year { "" } else { " {closure.date.year}" }
+    found.push("{closure.calendar} {name} ({day}{year})")
   }
 
   found
