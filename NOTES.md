@@ -4,6 +4,8 @@
 - **What is an "odd day count"?** It's taken to be a term that is longer or shorter than it would be if banks never closed, such as a week of 8 days. Traders also say "odd date" for one between the standard terms, which can be asked for as a count of days, such as 45D.
 - **How is the delay to spot counted?** Each currency counts its own delay in its own open days, and the later one wins. That lets a desk state the market's rule that a US holiday on the day after the trade doesn't hold up spot. A desk that counts only days on which both are open would get a later spot when the two have holidays on different days of the delay.
 - **What about dates past the end of a holiday list?** Each calendar says which dates it covers, and nothing is guessed outside them.
+- **Does a weekend hold past the end of a calendar?** It isn't taken to, so a term only takes its month's last open day if the calendars cover that month to its end. With `covers` ending on Friday 29 December 2028, a term at that month's end has no date. Trusting the weekend would give it the 29th.
+- **Should a row say SOON for the later of its two cutoffs?** It shows only the earlier one, with that currency's warning. If the other has a longer `warn_minutes`, the same-day line can say SOON while TOD's row doesn't. The row could warn once either currency does.
 
 ## Rules that must always hold
 1. I'm never given a settlement date on which a bank that my pair needs is closed, or might be.
@@ -23,11 +25,10 @@
 - Calendars in `also_open` apply to every term, including TOD and TOM, but their cutoffs don't count. Naming one of the pair's own currencies there changes nothing.
 - Terms in days and weeks always roll forward, even into the next month.
 - If the target month is too short for spot's day, the term ends on that month's last day, which isn't counted as odd.
-- A term only takes its month's last open day if the calendars cover that month to its end, even when the days left are a weekend.
 - `end_of_month` applies under either `month_roll`.
 - For spot, ODD is measured from the trade date plus the longer delay, in plain days.
 - A row shows the holidays on the days that its date was moved past. One on any of the pair's calendars' weekends is shown as the weekend. If either of two holidays would have been enough, both may be shown.
-- Under `end_of_month` a row also shows the holidays that made spot the last open day of its month, unless the term would have gone to its month's end anyway.
+- Under `end_of_month` a row also shows the holidays that made spot the last open day of its month, unless the term would have gone to its month's end anyway. If holidays in the target month bring it back to where it began, both months' are shown.
 - The holidays that moved spot are shown on spot's row only, and of those in the delay, just the ones of the currency that was ready last. One that lengthened a delay without keeping spot off any day isn't shown.
 - Spot is always in the ladder. A term that's asked for twice appears once, 12M prints as 1Y, and 1D as SN.
 - A term with no date is listed below the table with the reason, and the command still exits with 0.
