@@ -3,6 +3,7 @@ import time { Date }
 import tzdata
 import ./calendar { Calendar, Closure, Period, Weekday }
 import ./daily_time { DailyTime }
+import ../desk
 import ./pair { Currency, Pair, Rollover }
 
 pub fn day(text: Str) -> Date { Date.parse(text) else panic("a test's date is valid") }
@@ -43,4 +44,11 @@ pub fn pair_of(base: Calendar, quote: Calendar, delays: (Size, Size) = (2, 2)) -
 // As in the market, the euro needs two open days and the dollar only one.
 pub fn eur_usd(eur: [Str] = [], usd: [Str] = []) -> Pair {
   pair_of(calendar_of("EUR", eur), calendar_of("USD", usd), (2, 1))
+}
+
+const example_desk: [u8] = embed "../examples/desk.json"
+
+pub fn example_pair(name: Str) -> Pair {
+  supplied = desk.parse(example_desk) catch e { panic("the example desk is refused: {e}") }
+  supplied.pairs.get(name) else panic("the example desk has a test's pair")
 }
