@@ -144,3 +144,28 @@ fn random_moment(pair: Pair, near: Date, edit rng: Rng) -> Moment {
     else => currency.cutoff.on(near) - currency.warning + nudge
   }
 }
+
+// These are quick to settle, so the tests can try more of them.
+pub const crowded_count = 5000
+
+// A deal for spot alone, with short delays, and with closures crowded into the days around it. Any
+// day may be a weekend, so one calendar's weekend often falls on another's holiday or working day.
+pub fn draw_crowded(seed: Int) -> Deal {
+  var rng = random.new(seed)
+  near = after(day("2027-06-07"), rng.below(7))
+  var pair = samples.pair_of(
+    crowded_calendar("AAA", near, edit rng),
+    crowded_calendar("BBB", near, edit rng),
+    (rng.below(4), rng.below(4)),
+  )
+  if rng.below(2) == 0 { pair.also_open.push(crowded_calendar("CCC", near, edit rng)) }
+  Deal { pair, terms: [], now: near.start_of_day() }
+}
+
+// A weekend has at most two days, so three calendars leave a day of the week open.
+fn crowded_calendar(name: Str, near: Date, edit rng: Rng) -> Calendar {
+  var weekend = List<Weekday>(), holidays = List<Text>()
+  for _ in 0..rng.below(3) { weekend.push_unique(pick(Weekday.all, edit rng)) }
+  for _ in 0..rng.below(6) { holidays.push_unique("{after(near, rng.below(7))}") }
+  samples.calendar_of(name, holidays.map(text => text[..]), weekend)
+}

@@ -58,6 +58,12 @@ fn model_ready(currency: Currency, trade_date: Date) -> Date {
   ([trade_date] + working)[currency.delay]
 }
 
+fn model_spot(pair: Pair, trade_date: Date) -> Date {
+  var date = max(model_ready(pair.base, trade_date), model_ready(pair.quote, trade_date))
+  while not required(pair).all(each => works(each, date)) { date = after(date, 1) }
+  date
+}
+
 // `good` is every day that the pair could settle on, if there were no holidays past the calendars.
 data Model { pair: Pair, trade_date: Date, good: List<Date>, spot: Date }
 
@@ -68,8 +74,7 @@ fn model_of(deal: Deal) -> Model? {
   calendars = required(pair)
   good = trade_date.through(after(trade_date, 1000))
     .filter(date => calendars.all(each => works(each, date)))
-  ready = max(model_ready(pair.base, trade_date), model_ready(pair.quote, trade_date))
-  spot = first_from(good, ready)
+  spot = model_spot(pair, trade_date)
   if not is_covered(pair, trade_date) or not is_covered(pair, spot) { return none }
   Model { pair, trade_date, good, spot }
 }
@@ -235,6 +240,28 @@ test "the holidays shown for a date and for spot are real, and enough to put it 
     expect again.rows.first_where(each => each.term == row.term)?.settlement.date
       == row.settlement.date
   }
+}
+
+fn without_weekends(take pair: Pair) -> Pair {
+  pair.base.calendar.weekend = []
+  pair.quote.calendar.weekend = []
+  for edit other in pair.also_open { other.weekend = [] }
+  pair
+}
+
+// Runs the test once for each of the ordinary deals, and once for each of the crowded ones.
+fn each_spot_deal() -> Deal {
+  if each(false, true) { return deals.draw_crowded(each(0..deals.crowded_count)) }
+  deals.draw(each(0..deals.count))
+}
+
+test "spot is the same with only the holidays that it shows, and weekends only if it shows one" {
+  deal = each_spot_deal()
+  built = ladder.build(deal.pair, [], deal.now) catch :not_covered(_, _) { return }
+  shown = built.rows[0].settlement.moved_by
+  var as_shown = with_only(deal.pair, shown)
+  if shown.all(closure => closure.holiday is not none) { as_shown = without_weekends(as_shown) }
+  expect model_spot(as_shown, built.trade_date) == built.spot_date
 }
 
 // Where the term would settle for another pair. Only spot's own row lets spot move.
