@@ -15,6 +15,7 @@
 5. Nothing settles before the trade date, and no forward settles on or before spot.
 6. I'm never told that there's time left to pay once either currency's cutoff has passed.
 7. The holidays shown beside a date are real, are enough to explain why it moved, and include none that had nothing to do with it.
+8. What spot's row shows is enough to explain it. From the same trade date, with only the holidays shown, and with weekends only if it says `weekend`, I get the same spot.
 
 ## Other rules
 - On the stroke of a rollover it's the next trade date, and on the stroke of a cutoff it's missed.
@@ -30,6 +31,7 @@
 - A row shows the holidays on the days that its date was moved past. One on any of the pair's calendars' weekends is shown as the weekend. If either of two holidays would have been enough, both may be shown.
 - Under `end_of_month` a row also shows the holidays that made spot the last open day of its month, unless the term would have gone to its month's end anyway. If holidays in the target month bring it back to where it began, both months' are shown.
 - The holidays that moved spot are shown on spot's row only, and of those in the delay, just the ones of the currency that was ready last. One that lengthened a delay without keeping spot off any day isn't shown.
+- Spot's row says `weekend` for one that lengthened the delay of the currency that was ready last, or closed a day between then and spot. It also says so whenever the holidays that it shows aren't enough by themselves to put spot there, whichever of the pair's calendars has the weekend.
 - Spot is always in the ladder. A term that's asked for twice appears once, 12M prints as 1Y, and 1D as SN.
 - A term with no date is listed below the table with the reason, and the command still exits with 0.
 - A mistake anywhere in the desk's file refuses all of it. That includes an unknown field, a repeated name, date or weekend day, a holiday outside `covers` and a weekend of seven days.

@@ -76,7 +76,7 @@ Of `ladder.build`, for any pair, terms and time:
 - A term in months is on the one day that `month_roll` and `end_of_month` give it, and so in its target month when they demand it. It only turns back from the end of a month that the calendars cover.
 - No date is before the trade date, and every forward is after spot.
 - The rows are in order of date, the day counts are the true distances, and the steps add up exactly to the days from the first row to the last. The odd days are measured from the plain calendar's date.
-- Each row but spot's has the month rule that applied, and every weekend and holiday on the days that it was moved past, apart from a holiday on any of the calendars' weekends. Under `end_of_month` it has those that made spot the end of its month too, unless `month_roll` alone gives the same date. It has no others. Each one on spot's row is real, and lengthened a currency's delay or closed a day that could have been spot.
+- Each row but spot's has the month rule that applied, and every weekend and holiday on the days that it was moved past, apart from a holiday on any of the calendars' weekends. Under `end_of_month` it has those that made spot the end of its month too, unless `month_roll` alone gives the same date. It has no others. Each one on spot's row is real, and lengthened a currency's delay, closed a day that could have been spot, or is a weekend between the plain calendar's date and spot.
 - The time left in each row, and for same-day payment, runs to the earlier of the two cutoffs, and there's none once either has come. Each cutoff names its own currency, and is `SOON` just when that currency's warning has begun.
 - A rollover or a cutoff is the first moment at which its zone's clocks show that time on that date, if they ever do. This leaves out the years 0 and 9999, and takes the tz database as given.
 
@@ -92,6 +92,8 @@ On a thousand random deals, which reach the ends of the calendars, changes of th
 - A rollover or a cutoff at a time that the clocks skip.
 - The reason that's given for a term with no date.
 - The printed page, which is read back and compared with the ladder: its heading, every cell under its own column, the span, and the terms with no date.
+
+On those deals, and 5,000 more with holidays and unusual weekends crowded around spot, that spot's row is enough to explain it: spot is the same with only the holidays shown, and with weekends only if the row has one.
 
 On random pairs, that a valid desk's file is accepted, and keeps its rollovers, cutoffs and warnings. On random terms, that each reads back from its text.
 

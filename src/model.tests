@@ -264,6 +264,21 @@ test "spot is the same with only the holidays that it shows, and weekends only i
   expect model_spot(as_shown, built.trade_date) == built.spot_date
 }
 
+test "if spot's holidays are enough, a weekend in its delay is that of a currency that's ready last" {
+  deal = each_spot_deal()
+  built = ladder.build(deal.pair, [], deal.now) catch :not_covered(_, _) { return }
+  shown = built.rows[0].settlement.moved_by
+  by_holidays = model_spot(without_weekends(with_only(deal.pair, shown)), built.trade_date)
+  if by_holidays != built.spot_date { return }
+
+  both = [deal.pair.base, deal.pair.quote]
+  ready = max(model_ready(both[0], built.trade_date), model_ready(both[1], built.trade_date))
+  last = both.filter(each => model_ready(each, built.trade_date) == ready)
+  for closure in shown.filter(each => each.date < ready) {
+    expect last.any(each => each.calendar.name == closure.calendar)
+  }
+}
+
 // Where the term would settle for another pair. Only spot's own row lets spot move.
 fn date_for(pair: Pair, term: Term, built: Ladder) -> Date? {
   if term == :spot { return spot.settle(pair, built.trade_date).date }

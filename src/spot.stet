@@ -41,12 +41,21 @@ pub spec fn lengthened_delay(closure: Closure, currency: Currency, trade_date: D
     and not has_had_delay(currency, trade_date, closure.date)
 }
 
-// Whether `closure` lengthened a currency's delay, or closed a day that spot could have been on.
+// Whether `closure` is a weekend that comes once the longer delay has run in plain days.
+pub spec fn is_weekend_after_delay(closure: Closure, pair: Pair, trade_date: Date) -> Bool {
+  closure.holiday is none
+    and is_real(closure, pair.required())
+    and time.days_between(trade_date, closure.date) >= max(pair.base.delay, pair.quote.delay)
+}
+
+// Whether `closure` lengthened a currency's delay, is a weekend that spot was moved past, or closed
+// a day that spot could have been on.
 pub spec fn held_up_spot(closure: Closure, pair: Pair, trade_date: Date, spot: Date) -> Bool {
   opaque
   closure.date < spot
     and (lengthened_delay(closure, pair.base, trade_date)
       or lengthened_delay(closure, pair.quote, trade_date)
+      or is_weekend_after_delay(closure, pair, trade_date)
       or (is_real(closure, pair.required())
         and has_had_delay(pair.base, trade_date, closure.date)
         and has_had_delay(pair.quote, trade_date, closure.date)))
@@ -102,11 +111,13 @@ pub fn settle(pair: Pair, trade_date: Date) -> Settlement {
     quote.without_idle_holidays(pair.quote.calendar, calendars, earliest),
   )
 
-  Settlement {
+  found = Settlement {
     date: rolled.date,
     unadjusted: add_days(trade_date, max(pair.base.delay, pair.quote.delay)),
     moved_by: in_delay + rolled.moved_by,
   }
+
+  with_needed_weekends(found, pair, trade_date, base.skipped + quote.skipped)
 }
 
 // The day on which one currency's delay ends, and the days that didn't count toward it.
@@ -198,3 +209,40 @@ fn held_up_by(base: Wait, quote: Wait) -> List<Closure> {
 }
 
 fn Wait.met_holiday(self) -> Bool { @skipped.any(closure => closure.holiday is not none) }
+
+// A holiday may be idle only because of another calendar's weekend. So if spot shows just holidays,
+// and they aren't enough, this adds the weekends that either delay `skipped` or that spot passed.
+fn with_needed_weekends(
+  spot: Settlement,
+  pair: Pair,
+  trade_date: Date,
+  skipped: [Closure],
+) -> Settlement {
+  proved require pair.is_open(spot.date), explains_spot(spot, pair, trade_date)
+  proved require every closure in skipped { held_up_spot(closure, pair, trade_date, spot.date) }
+  claim result.date == spot.date and explains_spot(result, pair, trade_date)
+
+  if spot.moved_by.any(closure => closure.holiday is none) { return spot }
+  if are_enough(spot.moved_by, pair, trade_date, spot.date) { return spot }
+
+  early = skipped.filter(closure => closure.holiday is none and closure.date < spot.unadjusted)
+  passed = closures(pair.calendars(), spot.unadjusted, spot.date)
+    .filter(closure => closure.holiday is none)
+  prove every closure in passed { held_up_spot(closure, pair, trade_date, spot.date) }
+
+  moved_by = (spot.moved_by + early + passed).sorted_by(closure => closure.date)
+  Settlement { ..spot, moved_by }
+}
+
+// Whether these holidays would keep spot off every earlier day, if banks closed for nothing else.
+fn are_enough(holidays: [Closure], pair: Pair, trade_date: Date, spot: Date) -> Bool {
+  closed = Set.of(holidays.map(each => each.date))
+  last_open =
+    trade_date.through(spot).last_where(day => day < spot and not closed.has(day)) else return true
+
+  // A currency that's still waiting on the last open day is waiting on the earlier ones too.
+  [pair.base, pair.quote].any(currency => {
+    lost = holidays.count(each => each.calendar == currency.calendar.name and each.date < last_open)
+    time.days_between(trade_date, last_open) - lost < currency.delay
+  })
+}

@@ -58,3 +58,19 @@ test "a US holiday on the next working day isn't shown just because another foll
   expect spot_of(eur_usd(usd: ["2027-01-05", "2027-01-06"]), "2027-01-04")
     == ["2027-01-07", "2027-01-06 USD"]
 }
+
+test "spot shows a weekend that only lengthened the delay of the currency that was ready first" {
+  usd = calendar_of("USD", ["2027-06-11", "2027-06-12", "2027-06-13"], [])
+  pair = pair_of(calendar_of("EUR", [], [:fri]), usd, (2, 1))
+  expect settle(pair, day("2027-06-10")).moved_by == [
+    Closure { date: day("2027-06-11"), calendar: "EUR", holiday: none },
+    Closure { date: day("2027-06-13"), calendar: "USD", holiday: "USD holiday" },
+  ]
+}
+
+test "spot doesn't show the other currency's weekend if its holidays are enough" {
+  eur = calendar_of("EUR", ["2027-06-12"], [])
+  pair = pair_of(eur, calendar_of("USD", [], [:sat]), (2, 1))
+  expect settle(pair, day("2027-06-11")).moved_by
+    == [Closure { date: day("2027-06-12"), calendar: "EUR", holiday: "EUR holiday" }]
+}
