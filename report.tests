@@ -84,3 +84,31 @@ test "spot says weekend for a calendar that only has to be open" {
   add_feast(edit pair.base.calendar, "2027-06-13")
   expect fridays_spot(pair) == ["Mon 2027-06-14", "+1", "weekend"]
 }
+
+// The CUTOFF of a term that's before spot, and then spot's, at a time in UTC on 8 June 2027.
+fn cutoffs_at(pair: Pair, term: ladder.Term, clock: Str) -> List<Text> {
+  ladder.build(pair, [term], moment("2027-06-08T{clock}Z")).rows.map(row => cell(row, :cutoff))
+}
+
+test "a row adds its later cutoff once that's SOON" {
+  var pair = example_pair("USD/CAD")
+  pair.base.warning = 180m
+  expect cutoffs_at(pair, :today, "17:59:59") == ["CAD 1h 30m", "CAD 1d 1h"]
+  expect cutoffs_at(pair, :today, "18:00:00") == ["CAD 1h 30m, USD 3h 00m SOON", "CAD 1d 1h"]
+  expect same_day_text(ladder.build(pair, [], moment("2027-06-08T18:00:00Z")))
+    == "1h 30m left (CAD 1h 30m, USD 3h 00m SOON)"
+}
+
+test "an earlier cutoff that's SOON or MISSED is shown alone" {
+  var pair = example_pair("USD/CAD")
+  pair.base.warning = 180m
+  expect cutoffs_at(pair, :today, "18:30:00")[0] == "CAD 1h 00m SOON"
+  expect cutoffs_at(pair, :today, "19:30:00")[0] == "CAD MISSED"
+}
+
+test "tomorrow's row warns too, and in a tie the base currency comes first" {
+  var pair = example_pair("EUR/GBP")
+  pair.quote.cutoff = daily("15:00", "Europe/London")
+  pair.quote.warning = 1440m
+  expect cutoffs_at(pair, :tomorrow, "16:00:00") == ["EUR 22h 00m, GBP 22h 00m SOON", "EUR 1d 22h"]
+}
