@@ -94,6 +94,20 @@ test "each line of the table reads back as its row" {
   }
 }
 
+// This goes by the pair's settings, and not by what the row holds.
+test "while there's time to pay, a row says SOON just when either currency's warning has begun" {
+  seed = each(0..deals.count)
+  (built, lines) = printed(seed) else return
+  deal = deals.draw(seed)
+  both = [deal.pair.base, deal.pair.quote]
+  for i, row in built.rows {
+    date = row.settlement.date
+    has_time = both.all(each => deal.now < each.cutoff.on(date))
+    has_begun = both.any(each => deal.now >= each.cutoff.on(date) - each.warning)
+    expect lines[5 + i].contains("SOON") == (has_time and has_begun)
+  }
+}
+
 test "the heading gives the ladder's time, trade date and rollover" {
   (built, lines) = printed(each(0..deals.count)) else return
   as_of = time.parse(past(lines[0], "{built.pair} at ").replace(" UTC", "Z"))
