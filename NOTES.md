@@ -5,7 +5,6 @@
 - **How is the delay to spot counted?** Each currency counts its own delay in its own open days, and the later one wins. That lets a desk state the market's rule that a US holiday on the day after the trade doesn't hold up spot. A desk that counts only days on which both are open would get a later spot when the two have holidays on different days of the delay.
 - **What about dates past the end of a holiday list?** Each calendar says which dates it covers, and nothing is guessed outside them.
 - **Does a weekend hold past the end of a calendar?** It isn't taken to, so a term only takes its month's last open day if the calendars cover that month to its end. With `covers` ending on Friday 29 December 2028, a term at that month's end has no date. Trusting the weekend would give it the 29th.
-- **Should a row say SOON for the later of its two cutoffs?** It shows only the earlier one, with that currency's warning. If the other has a longer `warn_minutes`, the same-day line can say SOON while TOD's row doesn't. The row could warn once either currency does.
 
 ## Rules that must always hold
 1. I'm never given a settlement date on which a bank that my pair needs is closed, or might be.
@@ -16,6 +15,8 @@
 6. I'm never told that there's time left to pay once either currency's cutoff has passed.
 7. The holidays shown beside a date are real, are enough to explain why it moved, and include none that had nothing to do with it.
 8. What spot's row shows is enough to explain it. From the same trade date, with only the holidays shown, and with weekends only if it says `weekend`, I get the same spot.
+9. While there's still time to pay for a row's date, the row says SOON if either currency's warning has begun, and never otherwise.
+10. The first time left in a row is always the time to its earlier cutoff.
 
 ## Other rules
 - On the stroke of a rollover it's the next trade date, and on the stroke of a cutoff it's missed.

@@ -30,7 +30,7 @@ A term is `TOD` (the trade date), `TOM` (the next open day), `SPOT`, `SN` (the o
 | DAYS | Days from spot |
 | STEP | Days from the row above |
 | ODD | How many days longer or shorter the term is than by the plain calendar |
-| CUTOFF | The currency whose cutoff comes first on that date, and the time left, with `SOON` or `MISSED` |
+| CUTOFF | The currency whose cutoff comes first on that date, and the time left, with `SOON` or `MISSED`. If that has neither and the later cutoff is `SOON`, it follows, as in `CAD 1h 30m, USD 3h 00m SOON`. In a tie the base currency comes first |
 | MOVED BY | The month rule, weekend and holidays that put the date there. A holiday has its year if that isn't the date's |
 
 It exits with 1 if the calendars don't cover the trade date and spot, 2 for a mistake in the arguments or the desk's file, and 3 if the output couldn't be written.
@@ -60,7 +60,7 @@ Each entry in `pairs` is named for two calendars, as in `EUR/USD`, and has:
 
 Add it to a Stet project with `stet add FOLDER fx/ladder`, and import `fx/ladder`, `fx/ladder/desk` or `fx/ladder/report`.
 
-`ladder.build(pair, terms, now)` in [ladder.stet](ladder.stet) returns the table as data, and `report.text` lays it out. Get a pair from `desk.parse`, as [examples/three_months.stet](examples/three_months.stet) does, or build a [`Pair`](src/pair.stet) yourself, as [examples/by_hand.stet](examples/by_hand.stet) does. The library reads no file or clock.
+`ladder.build(pair, terms, now)` in [ladder.stet](ladder.stet) returns the table as data, and `report.text` lays it out. Get a pair from `desk.parse`, as [examples/three_months.stet](examples/three_months.stet) does, or build a [`Pair`](src/pair.stet) yourself, as [examples/by_hand.stet](examples/by_hand.stet) does. A row's `cutoff` is the earlier of its two, and `later_warning` has the other whenever CUTOFF shows both. The library reads no file or clock.
 
 Time zones come from a copy of the tz database that's built in, so rebuild with a newer Stet when a country changes its clocks' rules.
 
@@ -78,12 +78,13 @@ Of `ladder.build`, for any pair, terms and time:
 - The rows are in order of date, the day counts are the true distances, and the steps add up exactly to the days from the first row to the last. The odd days are measured from the plain calendar's date.
 - Each row but spot's has the month rule that applied, and every weekend and holiday on the days that it was moved past, apart from a holiday on any of the calendars' weekends. Under `end_of_month` it has those that made spot the end of its month too, unless `month_roll` alone gives the same date. It has no others. Each one on spot's row is real, and lengthened a currency's delay, closed a day that could have been spot, or is a weekend between the plain calendar's date and spot.
 - The time left in each row, and for same-day payment, runs to the earlier of the two cutoffs, and there's none once either has come. Each cutoff names its own currency, and is `SOON` just when that currency's warning has begun.
+- While there's time to pay for a row's date, the row has a cutoff that's `SOON` if either currency's warning has begun, and never otherwise. It has the later cutoff only if that's `SOON` and the earlier is neither `SOON` nor `MISSED`.
 - A rollover or a cutoff is the first moment at which its zone's clocks show that time on that date, if they ever do. This leaves out the years 0 and 9999, and takes the tz database as given.
 
 Of `desk.parse` and `report.text`:
 - Neither panics.
 - If a file is accepted, each pair requires just the calendars that the file names, with their coverage, weekends and holidays, and has the file's delays and month rules. This starts from what Stet's JSON reader returns.
-- The table has a line of cells for each row, and those for SETTLES, DAYS, STEP, ODD and CUTOFF spell that row's values, apart from the name of the weekday. The same-day verdict gives the time until the first cutoff, or says that it's too late or that banks are closed. This stops before the cells are lined up and put on the page.
+- The table has a line of cells for each row, and those for SETTLES, DAYS, STEP, ODD and CUTOFF spell that row's values, apart from the name of the weekday. CUTOFF begins with the earlier cutoff. The same-day verdict gives the time until the first cutoff, or says that it's too late or that banks are closed. This stops before the cells are lined up and put on the page.
 
 ### Only tested
 On a thousand random deals, which reach the ends of the calendars, changes of the clocks, and the stroke of a rollover or a cutoff. These are compared with a plain model, which checks most of the above again:
@@ -91,7 +92,7 @@ On a thousand random deals, which reach the ends of the calendars, changes of th
 - That each holiday shown moves its row's date, alone or with some of the others. Every choice among them is tried, on rows with up to eight.
 - A rollover or a cutoff at a time that the clocks skip.
 - The reason that's given for a term with no date.
-- The printed page, which is read back and compared with the ladder: its heading, every cell under its own column, the span, and the terms with no date.
+- The printed page, which is read back and compared with the ladder: its heading, every cell under its own column, the span, and the terms with no date. Each line's `SOON` is also compared with the pair's own warnings.
 
 On those deals, and 5,000 more with holidays and unusual weekends crowded around spot, that spot's row is enough to explain it: spot is the same with only the holidays shown, and with weekends only if the row has one.
 

@@ -4,7 +4,7 @@ pub module
 
 import time { Date, days_between }
 import ./src/calendar
-import ./src/cutoff { is_binding, is_earlier, is_later }
+import ./src/cutoff { is_binding, is_earlier, is_later, is_warning_due }
 import ./src/daily_time
 import ./src/dates
 import ./src/pair
@@ -41,6 +41,19 @@ pub data Row {
   days_from_spot: Int,      // Negative before spot.
   days_from_previous: Int,  // From the row above. It's 0 in the first row.
   cutoff: Cutoff,           // The earlier of the two currencies' cutoffs on this date.
+  // The other cutoff, if it's approaching while the earlier one still has ample time.
+  later_warning: Cutoff? = none,
+}
+
+// Whether the row has one approaching cutoff if a warning is due, and none otherwise.
+pub spec fn Row.warns_when_due(self, pair: Pair, now: Moment) -> Bool {
+  opaque
+  is_due = is_warning_due(pair, @settlement.date, now)
+  later = @later_warning else return (@cutoff.left is :approaching(_)) == is_due
+  is_due
+    and @cutoff.left is :ample(_)
+    and later.left is :approaching(_)
+    and is_later(later, pair, @settlement.date, now)
 }
 
 // A term that was asked for, but has no settlement date.
@@ -126,6 +139,10 @@ pub fn build(pair: Pair, terms: [Term], now: Moment) -> Ladder fails NoDate {
     every row in result.rows {
       row.term.is_explained_by(row.settlement, pair, result.trade_date, result.spot_date)
     }
+  }
+
+  claim if succeeds {
+    every row in result.rows { row.warns_when_due(pair, now) }
   }
 
   // Whatever the conventions, no date is in the past, and every forward runs for at least a day.
@@ -277,6 +294,7 @@ fn make_rows(dated: [Dated], pair: Pair, spot_date: Date, now: Moment) -> List<R
   claim every i, row in result { is_row_for(row, dated[i], spot_date) }
   claim every row in result { is_binding(row.cutoff, pair, row.settlement.date, now) }
   claim every row in result { is_earlier(row.cutoff, pair, row.settlement.date, now) }
+  claim every row in result { row.warns_when_due(pair, now) }
 
   var rows = List<Row>()
   for at, each in dated {
@@ -289,12 +307,14 @@ fn make_rows(dated: [Dated], pair: Pair, spot_date: Date, now: Moment) -> List<R
 
     date = each.settlement.date
     previous = if at == 0 { date } else { dated[at - 1].settlement.date }
+    cutoffs = cutoff.on(pair, date, now)
     rows.push(Row {
       term: each.term,
       settlement: each.settlement,
       days_from_spot: days_between(spot_date, date),
       days_from_previous: days_between(previous, date),
-      cutoff: cutoff.on(pair, date, now)[0],
+      cutoff: cutoffs[0],
+      later_warning: cutoff.later_warning(cutoffs[0], cutoffs[1]),
     })
   }
 

@@ -1,4 +1,4 @@
-import ./src/samples { calendar_of, day, eur_usd, holidays_in, moment, pair_of }
+import ./src/samples { calendar_of, day, eur_usd, example_pair, holidays_in, moment, pair_of }
 
 // Each row's term, date, days from spot and days from the row above.
 fn Ladder.summary(self) -> List<Text> {
@@ -53,6 +53,16 @@ test "each row counts down to its own cutoff" {
   ladder = build(eur_usd(), [:today, :tomorrow], moment("2027-01-07T21:30:00Z"))
   expect ladder.rows.map(row => row.cutoff.left) == [:missed, :ample(23.5h), :ample(95.5h)]
   expect ladder.same_day is some(cutoffs) and cutoffs[0] == ladder.rows[0].cutoff
+}
+
+test "a row has its later cutoff's warning as data, beside its earlier cutoff" {
+  var pair = example_pair("USD/CAD")
+  pair.base.warning = 180m
+  now = moment("2027-06-08T18:00:00Z")
+  row = build(pair, [:today], now).rows[0]
+  expect row.cutoff == Cutoff { currency: "CAD", at: now + 1.5h, left: :ample(1.5h) }
+  expect row.later_warning == Cutoff { currency: "USD", at: now + 3h, left: :approaching(3h) }
+  expect build(pair, [:today], now - 1s).rows[0].later_warning is none
 }
 
 test "there's no same-day payment when any required calendar is closed" {

@@ -63,7 +63,7 @@ spec fn reads_as(cell: [u8], row: Row, column: Column) -> Bool {
     :days => parsed_int(cell) == row.days_from_spot
     :step => parsed_int(cell) == row.days_from_previous
     :odd => if odd_days == 0 { cell.size == 0 } else { parsed_int(cell) == odd_days }
-    :cutoff => spells_cutoff(cell, row.cutoff)
+    :cutoff => spells_cutoffs(cell, row)
     :term | :moved_by => true
   }
 }
@@ -73,13 +73,17 @@ spec fn spells_date(text: [u8], date: Date) -> Bool {
   text.size == 14 and text[4..] == time.date_text(date)
 }
 
-spec fn spells_cutoff(text: [u8], cutoff: Cutoff) -> Bool {
-  text
-    == cutoff.currency.bytes + " " + match cutoff.left {
-      :ample(left) => spelled_duration(left)
-      :approaching(left) => spelled_duration(left) + " SOON"
-      :missed => "MISSED"
-    }
+spec fn spells_cutoffs(text: [u8], row: Row) -> Bool {
+  later = row.later_warning else return text == spelled_cutoff(row.cutoff)
+  text == spelled_cutoff(row.cutoff) + ", " + spelled_cutoff(later)
+}
+
+spec fn spelled_cutoff(cutoff: Cutoff) -> [u8] {
+  cutoff.currency.bytes + " " + match cutoff.left {
+    :ample(left) => spelled_duration(left)
+    :approaching(left) => spelled_duration(left) + " SOON"
+    :missed => "MISSED"
+  }
 }
 
 // The whole days and hours, or hours and minutes, or minutes, or seconds.
@@ -105,7 +109,7 @@ fn cell(row: Row, column: Column) -> Text {
     :days => "{row.days_from_spot}"
     :step => "{row.days_from_previous}"
     :odd => odd_text(row.settlement.odd_days())
-    :cutoff => cutoff_text(row.cutoff)
+    :cutoff => cutoffs_text(row)
     :moved_by => reasons(row.settlement).join("; ")
   }
 }
@@ -153,8 +157,13 @@ fn same_day_text(ladder: Ladder) -> Text {
   "{duration_text(left)} left ({details})"
 }
 
+fn cutoffs_text(row: Row) -> Text {
+  later = row.later_warning else return cutoff_text(row.cutoff)
+  "{cutoff_text(row.cutoff)}, {cutoff_text(later)}"
+}
+
 fn cutoff_text(cutoff: Cutoff) -> Text {
-  claim spells_cutoff(result, cutoff)
+  claim result == spelled_cutoff(cutoff)
 
   match cutoff.left {
     :ample(left) => "{cutoff.currency} {duration_text(left)}"

@@ -50,6 +50,13 @@ pub spec fn is_base_first(pair: Pair, date: Date) -> Bool {
   pair.base.cutoff.on(date) <= pair.quote.cutoff.on(date)
 }
 
+// Whether there's still time to pay for `date`, and either currency's warning has begun.
+pub spec fn is_warning_due(pair: Pair, date: Date, now: Moment) -> Bool {
+  base = pair.base.cutoff.on(date) - now
+  quote = pair.quote.cutoff.on(date) - now
+  base > 0s and quote > 0s and (base <= pair.base.warning or quote <= pair.quote.warning)
+}
+
 // Both currencies' cutoffs on `date`, the earlier first. The calendars in `also_open` have none,
 // since nothing is paid in them.
 pub fn on(pair: Pair, date: Date, now: Moment) -> [Cutoff; 2] {
@@ -59,6 +66,11 @@ pub fn on(pair: Pair, date: Date, now: Moment) -> [Cutoff; 2] {
   base = for_currency(pair.base, date, now)
   quote = for_currency(pair.quote, date, now)
   if quote.at < base.at { [quote, base] } else { [base, quote] }
+}
+
+// The later cutoff, if it's approaching while the earlier one gives no cause to hurry.
+pub fn later_warning(earlier: Cutoff, later: Cutoff) -> Cutoff? {
+  if earlier.left is :ample(_) and later.left is :approaching(_) { later } else { none }
 }
 
 fn for_currency(currency: Currency, date: Date, now: Moment) -> Cutoff {

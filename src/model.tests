@@ -202,7 +202,10 @@ test "each cutoff's currency, time and warning are the model's" {
   deal = deals.draw(each(0..deals.count))
   (built, model) = ladder_and_model(deal) else return
   for row in built.rows {
-    expect row.cutoff == model_cutoffs(deal, row.settlement.date)[0]
+    [earlier, later] = model_cutoffs(deal, row.settlement.date) else panic("there are two")
+    shows_both = earlier.left is not :approaching(_) | :missed and later.left is :approaching(_)
+    expect row.cutoff == earlier
+    expect row.later_warning == if shows_both { some(later) } else { none }
   }
 
   expect (built.same_day is not none) == model.good.has(model.trade_date)
@@ -433,6 +436,7 @@ fn edges_met(deal: Deal) -> List<Text> {
   for row in built.rows {
     if not is_covered(pair, after(row.settlement.date, 1)) { met.push("the last day covered") }
     if row.settlement.month_rule is some(rule) { met.push(rule.label) }
+    if row.later_warning is not none { met.push("only the later cutoff warns") }
   }
 
   for omission in built.omitted {
@@ -456,6 +460,7 @@ test "the deals meet every edge" {
     "month end",
     "on a cutoff",
     "on a rollover",
+    "only the later cutoff warns",
     "spot isn't covered",
     "the clocks repeat the rollover",
     "the clocks skip the rollover",

@@ -42,6 +42,13 @@ fn check_cutoff(text: Str, cutoff: Cutoff, now: Moment) {
   if now < cutoff.at { check_duration(left.trim_suffix(" SOON"), cutoff.at - now) }
 }
 
+fn check_cutoffs(text: Str, row: Row, now: Moment) {
+  (first, rest) = text.cut_text(", ")
+  check_cutoff(first, row.cutoff, now)
+  expect (rest is none) == (row.later_warning is none)
+  if rest is some(second) and row.later_warning is some(later) { check_cutoff(second, later, now) }
+}
+
 // Cuts a line into its cells by where the headings stand, so each has to be under its own.
 fn cells_of(line: Str, headings: Str) -> List<Text> {
   [date, days, step, cutoff, moved_by] = ["SETTLES", "DAYS", "STEP", "CUTOFF", "MOVED BY"].map(
@@ -89,7 +96,7 @@ test "each line of the table reads back as its row" {
     expect cells[3].to_int() == row.days_from_previous
     expect cells[4].to_int() == if odd_days == 0 { none } else { some(odd_days) }
     expect cells[4].is_empty() == (odd_days == 0) and cells[4].starts_with("+") == (odd_days > 0)
-    check_cutoff(cells[5], row.cutoff, built.as_of)
+    check_cutoffs(cells[5], row, built.as_of)
     check_reasons(cells[6], row)
   }
 }
