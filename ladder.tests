@@ -1,4 +1,6 @@
-import ./src/samples { calendar_of, day, eur_usd, example_pair, holidays_in, moment, pair_of }
+import ./src/samples {
+  calendar_of, daily, day, eur_usd, example_pair, holidays_in, moment, pair_of,
+}
 
 // Each row's term, date, days from spot and days from the row above.
 fn Ladder.summary(self) -> List<Text> {
@@ -75,4 +77,24 @@ test "a pair built by hand with its own currency in also_open shows a holiday on
   again = Pair { ..pair, also_open: [pair.quote.calendar] }
   spot = build(again, [], moment("2027-01-14T12:00:00Z")).rows[0]
   expect holidays_in(spot.settlement.moved_by) == ["2027-01-18 USD"]
+}
+
+test "a time outside the years 0 to 9999 is refused for that, and not for its calendars" {
+  now = each(moment("0000-01-01T00:00:00Z") - 1s, moment("9999-12-31T23:59:59Z") + 1s)
+  expect build(example_pair("EUR/USD"), [], now) fails :out_of_range
+  expect "{NoDate.out_of_range}" == "it needs a date outside the years 0 to 9999"
+}
+
+test "there's a ladder at the first moment of the year 0, and none before it" {
+  var pair = example_pair("USD/CAD")
+  pair.base.calendar.covers.first = day("0000-01-01")
+  pair.quote.calendar.covers.first = day("0000-01-01")
+  pair.base.calendar.weekend = []
+  pair.quote.calendar.weekend = []
+  pair.rollover.at = daily("17:00", "UTC")
+
+  first = moment("0000-01-01T00:00:00Z")
+  ladder = build(pair, [], first)
+  expect ladder.trade_date == day("0000-01-01") and ladder.spot_date == day("0000-01-02")
+  expect build(pair, [], first - each(1s, 240h)) fails :out_of_range
 }
