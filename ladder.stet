@@ -6,7 +6,7 @@ import time { Date, days_between }
 import ./src/calendar
 import ./src/cutoff { is_binding, is_earlier, is_later, is_warning_due }
 import ./src/daily_time
-import ./src/dates
+import ./src/dates { is_on_a_date }
 import ./src/pair
 import ./src/settlement
 import ./src/spot { could_be_spot, explains_spot, is_spot }
@@ -84,6 +84,9 @@ pub fn Ladder.span(self) -> Int {
 pub fn build(pair: Pair, terms: [Term], now: Moment) -> Ladder fails NoDate {
   claim never panics
   claim terminates
+
+  // No ladder has a time that can't be printed, whatever the calendars cover.
+  claim if not is_on_a_date(now) { fails :out_of_range }
 
   // It only fails if the calendars don't cover the trade date, or have no day that could be spot.
   claim if fails {

@@ -28,6 +28,11 @@ pub spec fn days_left(date: Date) -> Int {
   time.days_between(date, Date { year: 9999, month: 12, day: 31 })
 }
 
+// Whether the moment is in the years 0 to 9999 in UTC. `time.date` clamps one that isn't.
+pub spec fn is_on_a_date(moment: Moment) -> Bool {
+  0s <= moment - time.date(moment).start_of_day() < 24h
+}
+
 pub fn add_days(date: Date, days: Int) -> Date {
   claim if succeeds { result.day_number() == date.day_number() + days }
   claim if succeeds {
