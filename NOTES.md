@@ -35,5 +35,6 @@
 - Spot's row says `weekend` for one that lengthened the delay of the currency that was ready last, or closed a day between then and spot. It also says so whenever the holidays that it shows aren't enough by themselves to put spot there, whichever of the pair's calendars has the weekend.
 - Spot is always in the ladder. A term that's asked for twice appears once, 12M prints as 1Y, and 1D as SN.
 - A term with no date is listed below the table with the reason, and the command still exits with 0.
+- The library refuses a time outside the years 0 to 9999 in UTC, whatever the calendars cover, with "it needs a date outside the years 0 to 9999".
 - A mistake anywhere in the desk's file refuses all of it. That includes an unknown field, a repeated name, date or weekend day, a holiday outside `covers` and a weekend of seven days.
 - A pair has to be named exactly as the desk's file has it. Terms may be in either case.

@@ -68,7 +68,7 @@ Time zones come from a copy of the tz database that's built in, so rebuild with 
 
 ### Proved
 Of `ladder.build`, for any pair, terms and time:
-- It always ends, and never panics. It only fails if the calendars don't cover the trade date or have no day that could be spot, or if the trade date would end after the year 9999.
+- It always ends, and never panics. It refuses a time outside the years 0 to 9999 in UTC, and gives that reason. Otherwise it only fails if the calendars don't cover the trade date or have no day that could be spot, or if the trade date would end after the year 9999.
 - The trade date is the first day that hasn't rolled over and isn't the weekend for both currencies. `rolls_at` is its rollover, and is still to come.
 - Spot is always a row. Each term that's asked for appears once, and is only listed as having no date if the rules give it none.
 - Each date is a weekend or a holiday in none of the required calendars, and they cover every day from the trade date to it.

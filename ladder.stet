@@ -79,8 +79,8 @@ pub fn Ladder.span(self) -> Int {
 }
 
 // Builds the ladder for deals made at `now`. It always has spot, whether or not that's in `terms`,
-// and fails unless the calendars cover the trade date and spot. Any other term without a date is
-// listed in `omitted`.
+// and fails unless `now` is in the years 0 to 9999 in UTC and the calendars cover the trade date
+// and spot. Any other term without a date is listed in `omitted`.
 pub fn build(pair: Pair, terms: [Term], now: Moment) -> Ladder fails NoDate {
   claim never panics
   claim terminates
@@ -88,8 +88,8 @@ pub fn build(pair: Pair, terms: [Term], now: Moment) -> Ladder fails NoDate {
   // No ladder has a time that can't be printed, whatever the calendars cover.
   claim if not is_on_a_date(now) { fails :out_of_range }
 
-  // It only fails if the calendars don't cover the trade date, or have no day that could be spot.
-  claim if fails {
+  // Otherwise it only fails if they don't cover the trade date, or have no day that could be spot.
+  claim if fails and is_on_a_date(now) {
     every today: Date {
       if is_trade_date(pair, now, today) and rollover_of(pair, today) is not none {
         not pair.covers(today) or every day: Date { not could_be_spot(pair, today, day) }
@@ -175,11 +175,18 @@ pub fn build(pair: Pair, terms: [Term], now: Moment) -> Ladder fails NoDate {
       and is_later(cutoffs[1], pair, result.trade_date, now)
   }
 
+  dates.check_range(now)
   today = trade_date.at(pair, now)
   is_open_today = calendar.can_settle(pair.calendars(), today)
   standard = spot.settle(pair, today)
   (dated, omitted) = settle_all(once_each_with_spot(terms), pair, today, standard)
   rows = make_rows(dated, pair, standard.date, now)
+
+  // The lemma below requires these, and without them its proof takes a long search.
+  prove pair.covers(today) and today <= standard.date
+  prove every row in rows {
+    row.term.allows(pair, today, standard.date, row.settlement.date)
+  }
 
   prove every row in rows {
     row.settlement.date >= today

@@ -98,3 +98,14 @@ test "there's a ladder at the first moment of the year 0, and none before it" {
   expect ladder.trade_date == day("0000-01-01") and ladder.spot_date == day("0000-01-02")
   expect build(pair, [], first - each(1s, 240h)) fails :out_of_range
 }
+
+test "there's no ladder after the year 9999, even while its last trade date lasts" {
+  var pair = pair_of(calendar_of("USD", []), calendar_of("CAD", []), (0, 0))
+  pair.base.calendar.covers.last = day("9999-12-31")
+  pair.quote.calendar.covers.last = day("9999-12-31")
+  pair.rollover.at = daily("17:00", "Pacific/Pago_Pago")
+
+  last = moment("9999-12-31T23:59:59.999999Z")
+  expect build(pair, [], last).spot_date == day("9999-12-31")
+  expect build(pair, [], last + 1us) fails :out_of_range
+}

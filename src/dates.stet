@@ -33,6 +33,12 @@ pub spec fn is_on_a_date(moment: Moment) -> Bool {
   0s <= moment - time.date(moment).start_of_day() < 24h
 }
 
+pub fn check_range(moment: Moment) {
+  start = Date { year: 0, month: 1, day: 1 }.start_of_day()
+  end = Date { year: 9999, month: 12, day: 31 }.start_of_day() + 24h
+  if not (start <= moment < end) { fail NoDate.out_of_range }
+}
+
 pub fn add_days(date: Date, days: Int) -> Date {
   claim if succeeds { result.day_number() == date.day_number() + days }
   claim if succeeds {
