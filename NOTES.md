@@ -1,10 +1,7 @@
 # Notes
 
 ## Open questions about the spec
-- **What is an "odd day count"?** It's taken to be a term that is longer or shorter than it would be if banks never closed, such as a week of 8 days. Traders also say "odd date" for one between the standard terms, which can be asked for as a count of days, such as 45D.
-- **How is the delay to spot counted?** Each currency counts its own delay in its own open days, and the later one wins. That lets a desk state the market's rule that a US holiday on the day after the trade doesn't hold up spot. A desk that counts only days on which both are open would get a later spot when the two have holidays on different days of the delay.
-- **What about dates past the end of a holiday list?** Each calendar says which dates it covers, and nothing is guessed outside them.
-- **Does a weekend hold past the end of a calendar?** It isn't taken to, so a term only takes its month's last open day if the calendars cover that month to its end. With `covers` ending on Friday 29 December 2028, a term at that month's end has no date. Trusting the weekend would give it the 29th.
+- **Should a time be refused if it's in the year 0, but its trade date would be the day before that year?** That happens early on 0000-01-01 with a `next_day` rollover, or a late one west of UTC. Today it gets 0000-01-01 as its trade date.
 
 ## Rules that must always hold
 1. I'm never given a settlement date on which a bank that my pair needs is closed, or might be.
@@ -19,6 +16,9 @@
 10. The first time left in a row is always the time to its earlier cutoff.
 
 ## Other rules
+- ODD is the difference from the plain calendar: how many days longer or shorter a term is than it would be if banks never closed.
+- Each currency counts its own delay in its own open days, and the later one wins.
+- Nothing is guessed outside `covers`, not even a weekend. So a term only takes its month's last open day if the calendars cover that month to its end.
 - On the stroke of a rollover it's the next trade date, and on the stroke of a cutoff it's missed.
 - A holiday can be a trade date. A day that's the weekend for both currencies can't, so a deal after Friday's rollover is Monday's.
 - "Same day" means the trade date, so after the rollover it counts down to the next trade date's cutoffs.
