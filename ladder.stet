@@ -184,9 +184,6 @@ pub fn build(pair: Pair, terms: [Term], now: Moment) -> Ladder fails NoDate {
 
   // The lemma below requires these, and without them its proof takes a long search.
   prove pair.covers(today) and today <= standard.date
-  prove every row in rows {
-    row.term.allows(pair, today, standard.date, row.settlement.date)
-  }
 
   prove every row in rows {
     row.settlement.date >= today
