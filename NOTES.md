@@ -1,7 +1,7 @@
 # Notes
 
 ## Open questions about the spec
-- **Should a time be refused if it's in the year 0, but its trade date would be the day before that year?** That happens early on 0000-01-01 with a `next_day` rollover, or a late one west of UTC. Today it gets 0000-01-01 as its trade date.
+None.
 
 ## Rules that must always hold
 1. I'm never given a settlement date on which a bank that my pair needs is closed, or might be.
@@ -14,6 +14,9 @@
 8. What spot's row shows is enough to explain it. From the same trade date, with only the holidays shown, and with weekends only if it says `weekend`, I get the same spot.
 9. While there's still time to pay for a row's date, the row says SOON if either currency's warning has begun, and never otherwise.
 10. The first time left in a row is always the time to its earlier cutoff.
+11. A date that I name settles on that very day or not at all, and a month settles on its last open day or not at all.
+12. A day that's offered instead is one that I could ask for and get, and none on its side is nearer.
+13. A date is placed by the nearest standard terms, on the dates that they get when I ask for them, whatever else I ask for.
 
 ## Other rules
 - ODD is the difference from the plain calendar: how many days longer or shorter a term is than it would be if banks never closed.
@@ -21,11 +24,12 @@
 - Nothing is guessed outside `covers`, not even a weekend. So a term only takes its month's last open day if the calendars cover that month to its end.
 - On the stroke of a rollover it's the next trade date, and on the stroke of a cutoff it's missed.
 - A holiday can be a trade date. A day that's the weekend for both currencies can't, so a deal after Friday's rollover is Monday's.
+- No trade date is before 0000-01-01. A deal early on that day gets it as its trade date, even if its rollover would give the day before.
 - "Same day" means the trade date, so after the rollover it counts down to the next trade date's cutoffs.
 - A cutoff or rollover time that a change of the clocks skips or repeats takes its earlier reading.
 - Time left is rounded down when it's printed.
 - Calendars in `also_open` apply to every term, including TOD and TOM, but their cutoffs don't count. Naming one of the pair's own currencies there changes nothing.
-- Terms in days and weeks always roll forward, even into the next month.
+- Terms in days and weeks, and IMM dates, always roll forward, even into the next month.
 - If the target month is too short for spot's day, the term ends on that month's last day, which isn't counted as odd.
 - `end_of_month` applies under either `month_roll`.
 - For spot, ODD is measured from the trade date plus the longer delay, in plain days.
@@ -34,7 +38,10 @@
 - The holidays that moved spot are shown on spot's row only, and of those in the delay, just the ones of the currency that was ready last. One that lengthened a delay without keeping spot off any day isn't shown.
 - Spot's row says `weekend` for one that lengthened the delay of the currency that was ready last, or closed a day between then and spot. It also says so whenever the holidays that it shows aren't enough by themselves to put spot there, whichever of the pair's calendars has the weekend.
 - Spot is always in the ladder. A term that's asked for twice appears once, 12M prints as 1Y, and 1D as SN.
-- A term with no date is listed below the table with the reason, and the command still exits with 0.
+- An IMM date is a forward. A value date or a month isn't, and may settle from the trade date on, even once that day's cutoff is missed.
+- IMM dates are counted by their Wednesdays, so a closed one before spot isn't `IMM1`, even if it would roll to spot. Their number is read like any term's count, so `IMM01` prints as IMM1.
+- A value date and another term that settle on the same day each have a row. Rows that share a date are in order of their plain dates.
+- A term with no date is listed below the table with the first reason that applies, and the command still exits with 0. Being before the trade date comes first, then a day that isn't covered or is out of range or a month with no open day, and then a closed value date or TOD.
 - The library refuses a time outside the years 0 to 9999 in UTC, whatever the calendars cover, with "it needs a date outside the years 0 to 9999".
 - A mistake anywhere in the desk's file refuses all of it. That includes an unknown field, a repeated name, date or weekend day, a holiday outside `covers` and a weekend of seven days.
 - A pair has to be named exactly as the desk's file has it. Terms may be in either case.
