@@ -4,6 +4,7 @@ pub module
 
 import time { Date, days_between }
 import ./src/calendar
+import ./src/closed_day
 import ./src/cutoff { is_binding, is_earlier, is_later, is_warning_due }
 import ./src/daily_time
 import ./src/dates { is_on_a_date }
@@ -28,6 +29,7 @@ pub type Weekday = calendar.Weekday
 pub const standard_terms: List<Term> = term.standard_terms
 
 // What its rows are made of.
+pub type ClosedDay = closed_day.ClosedDay
 pub type Closure = calendar.Closure
 pub type Cutoff = cutoff.Cutoff
 pub type MonthRule = settlement.MonthRule

@@ -41,8 +41,16 @@ test "a term without a date is listed with its reason, and the rest are still gi
     moment("2027-01-18T12:00:00Z"),
   )
   expect ladder.summary() == ["SPOT 2027-01-20 0 0", "1W 2027-01-27 7 7"]
+
+  closed = ClosedDay {
+    date: day("2027-01-18"),
+    closures: [Closure { date: day("2027-01-18"), calendar: "USD", holiday: "USD holiday" }],
+    previous: none,
+    next: day("2027-01-19"),
+  }
+
   expect ladder.omitted == [
-    Omission { term: :today, reason: :closed(day("2027-01-18")) },
+    Omission { term: :today, reason: :closed(closed) },
     Omission { term: :months(24), reason: :not_covered("EUR", day("2029-01-20")) },
   ]
 }

@@ -1,9 +1,10 @@
 // Date arithmetic that fails, instead of clamping, at the ends of the years 0 to 9999.
 import time { Date }
+import ./closed_day { ClosedDay }
 
 // Why a term has no settlement date.
 pub type NoDate =
-  | closed(Date)                  // The term can only settle on this day.
+  | closed(ClosedDay)             // The term can only settle on this day.
   | month_closed(time.YearMonth)  // The term can only settle in this month.
   // The answer depends on holidays that weren't supplied.
   | not_covered(calendar: Text, date: Date)
@@ -12,7 +13,7 @@ pub type NoDate =
 pub NoDate is Shown {
   fn text(self) -> Text {
     match self {
-      :closed(date) => "banks are closed on {date}"
+      :closed(day) => "{day}"
       :month_closed(month) => "no day of {month} is open in every calendar"
       :not_covered(calendar, date) => "the {calendar} calendar doesn't cover {date}"
       :out_of_range => "it needs a date outside the years 0 to 9999"

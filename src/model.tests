@@ -165,12 +165,29 @@ test "every term has the model's date, or is listed as having none" {
   }
 }
 
+fn Model.closed_reason(self, date: Date) -> Text {
+  calendars = required(@pair)
+  var causes = List<Text>()
+  for each in calendars {
+    if each.holidays.get(date) is some(name) { causes.push_unique("{each.name} {name}") }
+  }
+
+  if calendars.any(each => rests(each, date)) { causes = ["the weekend"] }
+  offered = @good.filter(day => is_covered(@pair, day))
+  previous = offered.last_where(day => day < date).map(day => "{day}") else "none"
+  next = offered.first_where(day => day > date).map(day => "{day}") else "none"
+  "banks are closed for {causes.join(", ")} (previous {previous}, next {next})"
+}
+
 test "the reason that a term has no date is true" {
   (built, model) = ladder_and_model(deals.draw(each(0..deals.count))) else return
   for omission in built.omitted {
     end = model.plain_end(omission.term)
     expect match omission.reason {
-      :closed(date) => omission.term == :today and date == end and not model.good.has(date)
+      :closed(closed) => omission.term == :today
+        and closed.date == end
+        and not model.good.has(end)
+        and "{omission.reason}" == model.closed_reason(end)
       :month_closed(month) => month == end.year_month()
         and is_covered(model.pair, month.last_day())
         and last_in_month(model.good, end) is none

@@ -1,6 +1,7 @@
 // Terms such as TOM, 1W and 3M, and the date on which each one settles.
 import time { Date }
 import ./calendar { can_settle, closures, is_any_weekend }
+import ./closed_day
 import ./dates { NoDate, add_days, add_months, month_number, next_day }
 import ./pair { Pair }
 import ./settlement { Settlement, following }
@@ -212,7 +213,10 @@ pub fn Term.settle(self, pair: Pair, trade_date: Date, spot: Settlement) -> Sett
   calendars = pair.calendars()
   match self {
     :today => {
-      if not can_settle(calendars, trade_date) { fail NoDate.closed(trade_date) }
+      if not can_settle(calendars, trade_date) {
+        fail NoDate.closed(closed_day.describe(pair, trade_date, trade_date))
+      }
+
       Settlement { date: trade_date, unadjusted: trade_date, moved_by: [] }
     }
     :tomorrow => following(calendars, next_day(trade_date))

@@ -1,0 +1,56 @@
+// Why a day that a trader asked for is closed, and which days to offer instead.
+import time { Date }
+import ./calendar { Closure, Period, accounts_for, is_real }
+import ./pair { Pair }
+
+pub data ClosedDay {
+  date: Date,
+  // The weekends, or if there are none the holidays: base, quote, then `also_open` in order.
+  closures: List<Closure>,
+  // The nearest open day on each side, among those that are covered, from the trade date on.
+  previous: Date?,
+  next: Date?,
+}
+
+pub ClosedDay is Shown {
+  fn text(self) -> Text {
+    holidays = @closures.filter_map(each => "{each.calendar} {try each.holiday}")
+    cause = if holidays.is_empty() { "the weekend" } else { holidays.join(", ") }
+    "banks are closed for {cause} (previous {or_none(@previous)}, next {or_none(@next)})"
+  }
+}
+
+fn or_none(date: Date?) -> Text { "{date else return "none"}" }
+
+// Whether `closures` has all that closes the date, and nothing else.
+pub spec fn ClosedDay.is_explained(self, pair: Pair) -> Bool {
+  accounts_for(@closures, pair.required(), @date)
+    and every closure in @closures { closure.date == @date and is_real(closure, pair.required()) }
+}
+
+// Whether each day that's offered is open and on its own side, and no such day is nearer.
+pub spec fn ClosedDay.offers_nearest(self, pair: Pair, trade_date: Date) -> Bool {
+  (if @previous is some(day) { trade_date <= day < @date and pair.is_open(day) })
+    and (if @next is some(day) { @date < day and pair.is_open(day) })
+    and every day: Date {
+      if day >= trade_date and pair.is_open(day) {
+        (@previous is some(previous) and day <= previous) or (@next is some(next) and day >= next)
+      }
+    }
+}
+
+pub fn describe(pair: Pair, trade_date: Date, date: Date) -> ClosedDay {
+  proved require trade_date <= date, pair.covers(date), not pair.is_open(date)
+  claim result.date == date and result.is_explained(pair)
+  claim result.offers_nearest(pair, trade_date)
+
+  // A search only fails once it has run out of days that the calendars cover.
+  calendars = pair.calendars()
+  so_far = Period { first: trade_date, last: date }
+  ClosedDay {
+    date,
+    closures: calendar.closures(calendars, date, date),
+    previous: calendar.last_open_in(calendars, so_far) catch _ { none },
+    next: calendar.first_open_from(calendars, date) catch _ { none },
+  }
+}

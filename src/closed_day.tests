@@ -1,0 +1,34 @@
+import ./samples { calendar_of, day, eur_usd, example_pair, pair_of }
+
+fn reason(pair: Pair, trade_date: Str, date: Str) -> Text {
+  "{describe(pair, day(trade_date), day(date))}"
+}
+
+test "each calendar's holiday is named once: base, quote, then the others in order" {
+  var pair = eur_usd(["2027-06-16"], ["2027-06-16"])
+  pair.also_open = ["JPY", "USD", "CHF", "JPY"].map(name => calendar_of(name, ["2027-06-16"]))
+  expect reason(pair, "2027-06-01", "2027-06-16")
+    == "banks are closed for EUR EUR holiday, USD USD holiday, JPY JPY holiday, CHF CHF holiday"
+      + " (previous 2027-06-15, next 2027-06-17)"
+}
+
+test "no holiday is named on any required calendar's weekend" {
+  pair = Pair { ..eur_usd(["2027-06-18"]), also_open: [calendar_of("SAR", [], [:fri, :sat])] }
+  expect reason(pair, "2027-06-01", "2027-06-18")
+    == "banks are closed for the weekend (previous 2027-06-17, next 2027-06-21)"
+}
+
+test "the trade date may be offered, but no day before it" {
+  pair = example_pair("EUR/USD")
+  expect describe(pair, day("2027-03-25"), day("2027-03-29")).previous == day("2027-03-25")
+  expect describe(pair, day("2027-03-26"), day("2027-03-29")).previous is none
+}
+
+test "no day is offered past the calendars, or the year 9999" {
+  expect describe(eur_usd(), day("2028-12-01"), day("2028-12-30")).next is none
+
+  var usd = calendar_of("USD", ["9999-12-31"])
+  usd.covers.last = day("9999-12-31")
+  expect reason(pair_of(usd, usd), "2027-06-01", "9999-12-31")
+    == "banks are closed for USD USD holiday (previous 9999-12-30, next none)"
+}
