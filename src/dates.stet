@@ -4,6 +4,7 @@ import ./closed_day { ClosedDay }
 
 // Why a term has no settlement date.
 pub type NoDate =
+  | before_trade_date
   | closed(ClosedDay)             // The term can only settle on this day.
   | month_closed(time.YearMonth)  // The term can only settle in this month.
   // The answer depends on holidays that weren't supplied.
@@ -13,6 +14,7 @@ pub type NoDate =
 pub NoDate is Shown {
   fn text(self) -> Text {
     match self {
+      :before_trade_date => "it's before the trade date"
       :closed(day) => "{day}"
       :month_closed(month) => "no day of {month} is open in every calendar"
       :not_covered(calendar, date) => "the {calendar} calendar doesn't cover {date}"

@@ -34,7 +34,9 @@ pub fn draw(seed: Int) -> Deal {
     if rng.below(3) == 0 { pair.also_open.push(random_calendar(name, near, edit rng)) }
   }
 
-  Deal { terms: random_terms(edit rng), now: random_moment(pair, near, edit rng), pair }
+  terms = random_terms(edit rng)
+  now = random_moment(pair, near, edit rng)
+  Deal { terms: terms + random_broken_dates(pair, near, edit rng), now, pair }
 }
 
 fn pick<T: Copy>(choices: [T], edit rng: Rng) -> T { choices[rng.below(choices.size)] }
@@ -131,6 +133,23 @@ fn random_terms(edit rng: Rng) -> List<Term> {
   }
 
   rng.shuffle(edit terms)
+  terms
+}
+
+// These lean toward the days around the trade date and spot, and the end of the calendars.
+fn random_broken_dates(pair: Pair, near: Date, edit rng: Rng) -> List<Term> {
+  var terms = List<Term>()
+  for _ in 0..rng.below(8) {
+    date = match rng.below(4) {
+      0 => after(near, rng.below(20) - 3)
+      1 => after(pair.base.calendar.covers.last, 2 - rng.below(6))
+      2 => after(near, rng.below(400))
+      else => after(near, rng.below(1500))
+    }
+
+    terms.push(:value_date(date))
+  }
+
   terms
 }
 

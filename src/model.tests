@@ -72,7 +72,7 @@ fn model_of(deal: Deal) -> Model? {
   pair = deal.pair
   trade_date = model_trade_date(pair, deal.now)
   calendars = required(pair)
-  good = trade_date.through(after(trade_date, 1000))
+  good = trade_date.through(after(trade_date, 2000))
     .filter(date => calendars.all(each => works(each, date)))
   spot = model_spot(pair, trade_date)
   if not is_covered(pair, trade_date) or not is_covered(pair, spot) { return none }
@@ -96,6 +96,7 @@ fn Model.plain_end(self, term: Term) -> Date {
     :days(count) => after(@spot, count)
     :weeks(count) => after(@spot, count * 7)
     :months(count) => @spot.plus_months(count) else panic("it's near 2027")
+    :value_date(date) => date
   }
 }
 
@@ -113,8 +114,8 @@ fn Model.turns_back(self, term: Term) -> Bool {
 fn Model.date(self, term: Term) -> Date? {
   end = @plain_end(term)
   if term == :spot { return @spot }
-  if term == :today {
-    return if @good.has(end) { end } else { none }
+  if term is :today | :value_date(_) {
+    return if @good.has(end) and is_covered(@pair, end) { end } else { none }
   }
 
   if @turns_back(term) {
@@ -184,8 +185,11 @@ test "the reason that a term has no date is true" {
   for omission in built.omitted {
     end = model.plain_end(omission.term)
     expect match omission.reason {
-      :closed(closed) => omission.term == :today
+      :before_trade_date => omission.term is :value_date(_) and end < model.trade_date
+      :closed(closed) => omission.term is :today | :value_date(_)
         and closed.date == end
+        and end >= model.trade_date
+        and is_covered(model.pair, end)
         and not model.good.has(end)
         and "{omission.reason}" == model.closed_reason(end)
       :month_closed(month) => month == end.year_month()
@@ -195,6 +199,21 @@ test "the reason that a term has no date is true" {
         and required(model.pair).any(each => each.name == name and date > each.covers.last)
       :out_of_range => false
     }
+  }
+}
+
+// This doesn't rely on the model.
+test "a day that's offered can be asked for and got, and none on its side is nearer" {
+  deal = deals.draw(each(0..deals.count))
+  built = ladder.build(deal.pair, deal.terms, deal.now) catch :not_covered(_, _) { return }
+  for omission in built.omitted {
+    :closed(closed) = omission.reason else continue
+    first = closed.previous else after(built.trade_date, -5)
+    last = closed.next else after(deal.pair.base.calendar.covers.last, 5)
+    asked: List<Term> = first.through(last).map(day => :value_date(day))
+    got = ladder.build(deal.pair, asked, deal.now).rows.filter(row => row.term != :spot)
+    expect got.map(row => row.settlement.date)
+      == [closed.previous, closed.next].filter_map(it => it)
   }
 }
 
@@ -457,6 +476,13 @@ fn edges_met(deal: Deal) -> List<Text> {
   }
 
   for omission in built.omitted {
+    if omission.reason == :before_trade_date { met.push("a date is past") }
+    if omission.reason is :closed(closed) {
+      if closed.previous is none { met.push("no previous day is offered") }
+      if closed.next is none { met.push("no next day is offered") }
+      if samples.holidays_in(closed.closures).size > 1 { met.push("two holidays close a day") }
+    }
+
     if omission.reason is :month_closed(_) { met.push("a month is closed") }
     if model.turns_back(omission.term) and is_covered(pair, model.plain_end(omission.term)) {
       if omission.reason is :not_covered(_, _) { met.push("a month is partly covered") }
@@ -470,11 +496,14 @@ test "the deals meet every edge" {
   var met = Set<Text>()
   for seed in 0..deals.count { met.extend(edges_met(deals.draw(seed))) }
   expect met.keys().sorted() == [
+    "a date is past",
     "a month is closed",
     "a month is partly covered",
     "just before a rollover",
     "kept in month",
     "month end",
+    "no next day is offered",
+    "no previous day is offered",
     "on a cutoff",
     "on a rollover",
     "only the later cutoff warns",
@@ -483,5 +512,6 @@ test "the deals meet every edge" {
     "the clocks skip the rollover",
     "the last day covered",
     "the trade date isn't covered",
+    "two holidays close a day",
   ]
 }

@@ -10,8 +10,15 @@ import ./spot { explains_spot }
 // No term can be longer than the days in the years 0 to 9999.
 pub type Count = Int where 1 <= it <= 3_652_424
 
-// Days, weeks and months are counted from spot. A year is 12 months.
-pub type Term = today | tomorrow | spot | days(Count) | weeks(Count) | months(Count)
+pub type Term =
+  | today
+  | tomorrow
+  | spot
+  // Days, weeks and months are counted from spot. A year is 12 months.
+  | days(Count)
+  | weeks(Count)
+  | months(Count)
+  | value_date(Date)  // It settles on this day, or not at all.
 
 pub Term is Shown {
   fn text(self) -> Text {
@@ -24,14 +31,17 @@ pub Term is Shown {
       :weeks(count) => "{count}W"
       :months(count) if count % 12 == 0 => "{count / 12}Y"
       :months(count) => "{count}M"
+      :value_date(date) => "{date}"
     }
   }
 }
 
 pub Term is FromText {
-  misfit = "must be TOD, TOM, SPOT, SN or a term such as 10D, 1W, 3M or 1Y"
+  misfit = "must be TOD, TOM, SPOT, SN or a term such as 10D, 1W, 3M, 1Y or 2027-06-16"
 
   fn read(text: Str) -> Term? {
+    if Date.parse(text) is some(date) { return :value_date(date) }
+
     word = text.upper_ascii()
     match word {
       "TOD" => :today
@@ -100,6 +110,7 @@ pub spec fn Term.allows(self, pair: Pair, trade_date: Date, spot: Date, date: Da
     :days(count) => is_first_open_after(pair, spot, count, date)
     :weeks(count) => is_first_open_after(pair, spot, 7 * count, date)
     :months(count) => is_months_after(pair, spot, count, date)
+    :value_date(named) => date == named and date >= trade_date
   }
 }
 
@@ -141,6 +152,7 @@ pub spec fn Term.plainly_ends(self, trade_date: Date, spot: Date, date: Date) ->
     :days(count) => time.days_between(spot, date) == count
     :weeks(count) => time.days_between(spot, date) == 7 * count
     :months(count) => spot.plus_months(count) == date
+    :value_date(named) => date == named
   }
 }
 
@@ -212,19 +224,23 @@ pub fn Term.settle(self, pair: Pair, trade_date: Date, spot: Settlement) -> Sett
 
   calendars = pair.calendars()
   match self {
-    :today => {
-      if not can_settle(calendars, trade_date) {
-        fail NoDate.closed(closed_day.describe(pair, trade_date, trade_date))
-      }
-
-      Settlement { date: trade_date, unadjusted: trade_date, moved_by: [] }
-    }
+    :today => on_day(pair, trade_date, trade_date)
     :tomorrow => following(calendars, next_day(trade_date))
     :spot => spot
     :days(count) => following(calendars, add_days(spot.date, count))
     :weeks(count) => following(calendars, add_days(spot.date, 7 * count))
     :months(count) => months_after(pair, spot.date, count)
+    :value_date(date) => on_day(pair, trade_date, date)
   }
+}
+
+fn on_day(pair: Pair, trade_date: Date, date: Date) -> Settlement {
+  if date < trade_date { fail NoDate.before_trade_date }
+  if not can_settle(pair.calendars(), date) {
+    fail NoDate.closed(closed_day.describe(pair, trade_date, date))
+  }
+
+  Settlement { date, unadjusted: date, moved_by: [] }
 }
 
 fn months_after(pair: Pair, spot: Date, count: Count) -> Settlement {

@@ -55,9 +55,36 @@ test "each refusal has its message and exit code" with scenarios {
       == refusal(2, "USD/EUR isn't among the desk's pairs (EUR/USD, GBP/USD, USD/CAD, EUR/GBP)")
     expect run_command("desk EUR/USD 3Q") == refusal(
       2,
-      "TERM must be TOD, TOM, SPOT, SN or a term such as 10D, 1W, 3M or 1Y (see --help)",
+      "TERM must be TOD, TOM, SPOT, SN or a term such as 10D, 1W, 3M, 1Y or 2027-06-16 (see --help)",
     )
     expect run_command("bad EUR/USD") == refusal(2, "bad: pairs: is needed")
     expect run_command("gone EUR/USD") == refusal(2, `"gone": no such file or folder`)
+  })
+}
+
+test "a value date that can't settle is listed with its reason, and isn't an error" with scenarios {
+  with_tool(() => {
+    terms = "2027-05-31 2027-03-28 2027-03-24 2028-12-31 2029-01-06"
+    ended = run_command("desk EUR/GBP {terms} --at 2027-03-25T14:20:00Z")
+    lines = ended.stdout.lines()
+    expect ended.exit_code == 0 and lines[5].starts_with("SPOT ")
+    expect lines[6..].join("\n") == """
+
+      Days from first to last: 0
+      No 2027-05-31: banks are closed for GBP Spring Bank Holiday, USD Memorial Day (previous 2027-05-28, next 2027-06-01)
+      No 2027-03-28: banks are closed for the weekend (previous 2027-03-25, next 2027-03-30)
+      No 2027-03-24: it's before the trade date
+      No 2028-12-31: banks are closed for the weekend (previous 2028-12-29, next none)
+      No 2029-01-06: the EUR calendar doesn't cover 2029-01-06
+      """
+  })
+}
+
+test "a malformed term exits with 2, and prints no table" with scenarios {
+  with_tool(() => {
+    for word in ["2027-02-30", "2027-6-16"] {
+      ended = run_command("desk EUR/USD 1W {word} --at 2027-03-25T14:20:00Z")
+      expect ended.exit_code == 2 and ended.stdout == ""
+    }
   })
 }
