@@ -1,8 +1,8 @@
 // Value dates, months and IMM dates, as a trader sees them on the example desk.
 import ../ladder { Ladder }
-import ./pair { Pair }
+import ./pair { MonthRoll, Pair }
 import ../report
-import ./samples { example_pair, moment }
+import ./samples { day, eur_usd, example_pair, moment }
 import ./term { Term }
 
 fn ask(pair: Pair, words: Str, now: Str) -> Ladder {
@@ -44,4 +44,53 @@ test "a past date is refused for that, even if it's closed or isn't covered" {
   date = each("2027-03-21", "2026-12-31", "0000-01-01")
   expect footer(ask(example_pair("EUR/USD"), date, "2027-03-25T14:20:00Z"))
     == ["No {date}: it's before the trade date"]
+}
+
+test "a month settles on its last open day, whatever the pair's conventions" {
+  pair = Pair {
+    ..example_pair("EUR/USD"),
+    month_roll: each(MonthRoll.all),
+    end_of_month: each(false, true),
+  }
+
+  expect body(ask(pair, "2027-05 2027-06", "2027-04-06T12:00:00Z")) == """
+    TERM     SETTLES         DAYS  STEP  ODD  CUTOFF      MOVED BY
+    SPOT     Thu 2027-04-08     0     0       EUR 2d 2h
+    2027-05  Fri 2027-05-28    50    50   -3  EUR 52d 2h  month end; weekend; USD Memorial Day (31 May)
+    2027-06  Wed 2027-06-30    83    33       EUR 85d 2h  month end
+
+    Days from first to last: 83
+    """
+}
+
+test "the trade date's own month has a date until its last open day rolls over" {
+  pair = example_pair("EUR/USD")
+  row = ask(pair, "2027-05", "2027-05-28T12:00:00Z").rows[0]
+  expect row.settlement.date == day("2027-05-28") and row.days_from_spot == -4
+
+  late = ask(pair, "2027-05 2027-04 2026-12", "2027-05-28T21:00:00Z")
+  expect late.trade_date == day("2027-05-31")
+  expect footer(late) == [
+    "No 2027-05: it's before the trade date",
+    "No 2027-04: it's before the trade date",
+    "No 2026-12: it's before the trade date",
+  ]
+}
+
+test "a month with no open day is past if it's the trade date's own, however much is covered" {
+  february = day("2027-02-01").through(day("2027-02-28")).map(date => "{date}")
+  var pair = eur_usd(february.map(text => text[..]))
+  expect footer(ask(pair, "2027-02", "2027-01-07T12:00:00Z"))
+    == ["No 2027-02: no day of 2027-02 is open in every calendar"]
+
+  pair.quote.calendar.covers.first = day(each("2027-01-01", "2027-02-10"))
+  expect footer(ask(pair, "2027-02", "2027-02-10T12:00:00Z"))
+    == ["No 2027-02: it's before the trade date"]
+}
+
+test "a month has to be covered to its end, even if that's a weekend" {
+  var pair = example_pair("EUR/USD")
+  pair.quote.calendar.covers.last = day("2028-12-30")
+  expect footer(ask(pair, "2028-12", each("2027-01-07T12:00:00Z", "2028-12-04T12:00:00Z")))
+    == ["No 2028-12: the USD calendar doesn't cover 2028-12-31"]
 }

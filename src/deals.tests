@@ -147,7 +147,7 @@ fn random_broken_dates(pair: Pair, near: Date, edit rng: Rng) -> List<Term> {
       else => after(near, rng.below(1500))
     }
 
-    terms.push(:value_date(date))
+    terms.push(if rng.below(3) == 0 { :month_end(date.year_month()) } else { :value_date(date) })
   }
 
   terms

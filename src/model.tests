@@ -97,6 +97,7 @@ fn Model.plain_end(self, term: Term) -> Date {
     :weeks(count) => after(@spot, count * 7)
     :months(count) => @spot.plus_months(count) else panic("it's near 2027")
     :value_date(date) => date
+    :month_end(month) => month.last_day()
   }
 }
 
@@ -105,6 +106,7 @@ fn Model.follows_month_end(self, term: Term) -> Bool {
 }
 
 fn Model.turns_back(self, term: Term) -> Bool {
+  if term is :month_end(_) { return true }
   end = @plain_end(term)
   would_leave = first_from(@good, end).year_month() != end.year_month()
   @follows_month_end(term)
@@ -180,15 +182,23 @@ fn Model.closed_reason(self, date: Date) -> Text {
   "banks are closed for {causes.join(", ")} (previous {previous}, next {next})"
 }
 
-test "the reason that a term has no date is true" {
+fn Model.is_past(self, term: Term) -> Bool {
+  match term {
+    :value_date(date) => date < @trade_date
+    :month_end(month) => month <= @trade_date.year_month() and @good[0] > month.last_day()
+    else => false
+  }
+}
+
+test "the reason that a term has no date is true, and is the first that applies" {
   (built, model) = ladder_and_model(deals.draw(each(0..deals.count))) else return
   for omission in built.omitted {
     end = model.plain_end(omission.term)
+    expect (omission.reason == :before_trade_date) == model.is_past(omission.term)
     expect match omission.reason {
-      :before_trade_date => omission.term is :value_date(_) and end < model.trade_date
+      :before_trade_date => true
       :closed(closed) => omission.term is :today | :value_date(_)
         and closed.date == end
-        and end >= model.trade_date
         and is_covered(model.pair, end)
         and not model.good.has(end)
         and "{omission.reason}" == model.closed_reason(end)
@@ -471,12 +481,16 @@ fn edges_met(deal: Deal) -> List<Text> {
 
   for row in built.rows {
     if not is_covered(pair, after(row.settlement.date, 1)) { met.push("the last day covered") }
-    if row.settlement.month_rule is some(rule) { met.push(rule.label) }
+    if row.term is :months(_) and row.settlement.month_rule is some(rule) { met.push(rule.label) }
     if row.later_warning is not none { met.push("only the later cutoff warns") }
   }
 
   for omission in built.omitted {
-    if omission.reason == :before_trade_date { met.push("a date is past") }
+    if omission.reason == :before_trade_date {
+      is_own_month = model.plain_end(omission.term) >= built.trade_date
+      met.push(if is_own_month { "a month has no open day left" } else { "a date is past" })
+    }
+
     if omission.reason is :closed(closed) {
       if closed.previous is none { met.push("no previous day is offered") }
       if closed.next is none { met.push("no next day is offered") }
@@ -497,6 +511,7 @@ test "the deals meet every edge" {
   for seed in 0..deals.count { met.extend(edges_met(deals.draw(seed))) }
   expect met.keys().sorted() == [
     "a date is past",
+    "a month has no open day left",
     "a month is closed",
     "a month is partly covered",
     "just before a rollover",

@@ -15,7 +15,7 @@ pub data Settlement {
 // Why a date is the last open day of its month.
 pub table MonthRule | label: Str {
   kept_in_month     | "kept in month"  // The next open day is in a later month.
-  month_end         | "month end"      // Spot is the last open day of its own month.
+  month_end         | "month end"      // Spot ends its own month, or the term names a month.
 }
 
 // How many days longer the term is than by the plain calendar. It's negative if it's shorter.

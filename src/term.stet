@@ -1,6 +1,6 @@
 // Terms such as TOM, 1W and 3M, and the date on which each one settles.
-import time { Date }
-import ./calendar { can_settle, closures, is_any_weekend }
+import time { Date, YearMonth }
+import ./calendar { Period, can_settle, closures, is_any_weekend }
 import ./closed_day
 import ./dates { NoDate, add_days, add_months, month_number, next_day }
 import ./pair { Pair }
@@ -18,7 +18,8 @@ pub type Term =
   | days(Count)
   | weeks(Count)
   | months(Count)
-  | value_date(Date)  // It settles on this day, or not at all.
+  | value_date(Date)      // It settles on this day, or not at all.
+  | month_end(YearMonth)  // It settles on this month's last open day, or not at all.
 
 pub Term is Shown {
   fn text(self) -> Text {
@@ -32,15 +33,17 @@ pub Term is Shown {
       :months(count) if count % 12 == 0 => "{count / 12}Y"
       :months(count) => "{count}M"
       :value_date(date) => "{date}"
+      :month_end(month) => "{month}"
     }
   }
 }
 
 pub Term is FromText {
-  misfit = "must be TOD, TOM, SPOT, SN or a term such as 10D, 1W, 3M, 1Y or 2027-06-16"
+  misfit = "must be TOD, TOM, SPOT, SN or a term such as 10D, 1W, 3M, 1Y, 2027-06-16 or 2027-05"
 
   fn read(text: Str) -> Term? {
     if Date.parse(text) is some(date) { return :value_date(date) }
+    if YearMonth.parse(text) is some(month) { return :month_end(month) }
 
     word = text.upper_ascii()
     match word {
@@ -111,6 +114,10 @@ pub spec fn Term.allows(self, pair: Pair, trade_date: Date, spot: Date, date: Da
     :weeks(count) => is_first_open_after(pair, spot, 7 * count, date)
     :months(count) => is_months_after(pair, spot, count, date)
     :value_date(named) => date == named and date >= trade_date
+    :month_end(month) => date.year_month() == month
+      and date >= trade_date
+      and is_month_end(pair, date)
+      and pair.covers(month.last_day())
   }
 }
 
@@ -153,6 +160,7 @@ pub spec fn Term.plainly_ends(self, trade_date: Date, spot: Date, date: Date) ->
     :weeks(count) => time.days_between(spot, date) == 7 * count
     :months(count) => spot.plus_months(count) == date
     :value_date(named) => date == named
+    :month_end(month) => date == month.last_day()
   }
 }
 
@@ -165,8 +173,12 @@ pub spec fn Term.is_explained_by(
   spot: Date,
 ) -> Bool {
   if self == :spot { return explains_spot(found, pair, trade_date) }
-  @plainly_ends(trade_date, spot, found.unadjusted)
-    and names_month_rule(found, self is :months(_) and must_end_month(pair, spot))
+  if not @plainly_ends(trade_date, spot, found.unadjusted) { return false }
+  if self is :month_end(_) {
+    return found.month_rule == :month_end and found.is_explained(pair.required(), none)
+  }
+
+  names_month_rule(found, self is :months(_) and must_end_month(pair, spot))
     and shows_closures(found, pair, spot)
 }
 
@@ -231,6 +243,7 @@ pub fn Term.settle(self, pair: Pair, trade_date: Date, spot: Settlement) -> Sett
     :weeks(count) => following(calendars, add_days(spot.date, 7 * count))
     :months(count) => months_after(pair, spot.date, count)
     :value_date(date) => on_day(pair, trade_date, date)
+    :month_end(month) => at_end_of(pair, trade_date, month)
   }
 }
 
@@ -241,6 +254,18 @@ fn on_day(pair: Pair, trade_date: Date, date: Date) -> Settlement {
   }
 
   Settlement { date, unadjusted: date, moved_by: [] }
+}
+
+fn at_end_of(pair: Pair, trade_date: Date, month: YearMonth) -> Settlement {
+  calendars = pair.calendars()
+  last = month.last_day()
+  if last < trade_date { fail NoDate.before_trade_date }
+  if month == trade_date.year_month()
+      and calendar.first_open_in(calendars, Period { first: trade_date, last }) is none {
+    fail NoDate.before_trade_date
+  }
+
+  settlement.month_end(calendars, last)
 }
 
 fn months_after(pair: Pair, spot: Date, count: Count) -> Settlement {

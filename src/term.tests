@@ -75,3 +75,8 @@ test "a term that's too long has no date" {
   expect date_of(eur_usd(), "2027-01-07", "2Y") fails :not_covered("EUR", _)
   expect date_of(eur_usd(), "2027-01-07", each("8000Y", "3652424W")) fails :out_of_range
 }
+
+test "a date or a month has to be written in full" {
+  expect Term.read(each("2027-5", "27-05", "+027-05", "2027-00", "2027-+5", "2027-05-", "20270616"))
+    is none
+}

@@ -13,7 +13,7 @@ import ladder/report
 data Options {
   desk: cli.File,  // the JSON file of calendars and pairs
   pair: Text,      // such as EUR/USD
-  // such as TOD, TOM, SN, 10D, 1W, 3M, 1Y or 2027-06-16 (default: the standard ones to 1Y)
+  // such as TOD, TOM, SN, 10D, 1W, 3M, 1Y, 2027-06-16 or 2027-05 (default: the standard ones to 1Y)
   terms: List<Term>,
   at: time.Timestamp?,  // when the deal is made, such as 2027-03-25T14:20:00Z (default: now)
 }
