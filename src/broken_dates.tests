@@ -10,6 +10,14 @@ fn ask(pair: Pair, words: Str, now: Str) -> Ladder {
   ladder.build(pair, terms, moment(now))
 }
 
+fn eur_usd_with_feast() -> Pair {
+  var pair = example_pair("EUR/USD")
+  pair.quote.calendar.holidays.edit_value(holidays => { holidays[day("2027-06-16")] = "Feast" })
+  pair
+}
+
+fn dates(built: Ladder) -> List<Text> { built.rows.map(row => "{row.term} {row.settlement.date}") }
+
 // The printed lines below the heading, from the column names on.
 fn body(built: Ladder) -> Text { report.text(built).lines()[4..].join("\n") }
 
@@ -93,4 +101,27 @@ test "a month has to be covered to its end, even if that's a weekend" {
   pair.quote.calendar.covers.last = day("2028-12-30")
   expect footer(ask(pair, "2028-12", each("2027-01-07T12:00:00Z", "2028-12-04T12:00:00Z")))
     == ["No 2028-12: the USD calendar doesn't cover 2028-12-31"]
+}
+
+test "IMM1 is the first IMM date after spot, and never spot itself" {
+  pair = example_pair("EUR/USD")
+  expect dates(ask(pair, "imm1 IMM2", "2027-06-11T12:00:00Z"))
+    == ["SPOT 2027-06-15", "IMM1 2027-06-16", "IMM2 2027-09-15"]
+  expect dates(ask(pair, "IMM1", "2027-06-14T12:00:00Z")) == ["SPOT 2027-06-16", "IMM1 2027-09-15"]
+}
+
+test "a closed IMM date rolls forward, and comes before a value date on the same day" {
+  expect body(ask(eur_usd_with_feast(), "2027-06-17 IMM1", "2027-03-25T14:20:00Z")) == """
+    TERM        SETTLES         DAYS  STEP  ODD  CUTOFF       MOVED BY
+    SPOT        Wed 2027-03-31     0     0   +4  EUR 5d 23h   weekend; EUR Good Friday (26 Mar); EUR Easter Monday (29 Mar)
+    IMM1        Thu 2027-06-17    78    78   +1  EUR 83d 23h  USD Feast (16 Jun)
+    2027-06-17  Thu 2027-06-17    78     0       EUR 83d 23h
+
+    Days from first to last: 78
+    """
+}
+
+test "a closed IMM date that would roll to spot isn't IMM1" {
+  expect dates(ask(eur_usd_with_feast(), "IMM1", "2027-06-14T12:00:00Z"))
+    == ["SPOT 2027-06-17", "IMM1 2027-09-15"]
 }

@@ -150,6 +150,7 @@ fn random_broken_dates(pair: Pair, near: Date, edit rng: Rng) -> List<Term> {
     terms.push(if rng.below(3) == 0 { :month_end(date.year_month()) } else { :value_date(date) })
   }
 
+  if rng.below(2) == 0 { terms.push(:imm(1 + rng.below(6))) }
   terms
 }
 

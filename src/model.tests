@@ -87,6 +87,12 @@ fn last_in_month(good: [Date], target: Date) -> Date? {
   good.last_where(date => date.year_month() == target.year_month())
 }
 
+fn is_imm_date(date: Date) -> Bool {
+  date.month is 3 | 6 | 9 | 12
+    and date.weekday() == 3
+    and date.with_day(1).through(date).count(day => day.weekday() == 3) == 3
+}
+
 // Where the term would end if banks never closed.
 fn Model.plain_end(self, term: Term) -> Date {
   match term {
@@ -98,6 +104,7 @@ fn Model.plain_end(self, term: Term) -> Date {
     :months(count) => @spot.plus_months(count) else panic("it's near 2027")
     :value_date(date) => date
     :month_end(month) => month.last_day()
+    :imm(count) => after(@spot, 1).through(after(@spot, 100 * count)).filter(is_imm_date)[count - 1]
   }
 }
 
@@ -482,6 +489,7 @@ fn edges_met(deal: Deal) -> List<Text> {
   for row in built.rows {
     if not is_covered(pair, after(row.settlement.date, 1)) { met.push("the last day covered") }
     if row.term is :months(_) and row.settlement.month_rule is some(rule) { met.push(rule.label) }
+    if row.term is :imm(_) and row.settlement.odd_days() > 0 { met.push("an IMM date rolls") }
     if row.later_warning is not none { met.push("only the later cutoff warns") }
   }
 
@@ -514,6 +522,7 @@ test "the deals meet every edge" {
     "a month has no open day left",
     "a month is closed",
     "a month is partly covered",
+    "an IMM date rolls",
     "just before a rollover",
     "kept in month",
     "month end",

@@ -3,6 +3,7 @@ import time { Date, YearMonth }
 import ./calendar { Period, can_settle, closures, is_any_weekend }
 import ./closed_day
 import ./dates { NoDate, add_days, add_months, month_number, next_day }
+import ./imm
 import ./pair { Pair }
 import ./settlement { Settlement, following }
 import ./spot { explains_spot }
@@ -20,6 +21,7 @@ pub type Term =
   | months(Count)
   | value_date(Date)      // It settles on this day, or not at all.
   | month_end(YearMonth)  // It settles on this month's last open day, or not at all.
+  | imm(Count)            // The first IMM date after spot is 1.
 
 pub Term is Shown {
   fn text(self) -> Text {
@@ -34,12 +36,14 @@ pub Term is Shown {
       :months(count) => "{count}M"
       :value_date(date) => "{date}"
       :month_end(month) => "{month}"
+      :imm(count) => "IMM{count}"
     }
   }
 }
 
 pub Term is FromText {
-  misfit = "must be TOD, TOM, SPOT, SN or a term such as 10D, 1W, 3M, 1Y, 2027-06-16 or 2027-05"
+  misfit =
+    "must be TOD, TOM, SPOT, SN or a term such as 10D, 1W, 3M, 1Y, 2027-06-16, 2027-05 or IMM1"
 
   fn read(text: Str) -> Term? {
     if Date.parse(text) is some(date) { return :value_date(date) }
@@ -57,6 +61,10 @@ pub Term is FromText {
 }
 
 fn read_forward(word: [u8]) -> Term? {
+  if word.strip_prefix("IMM") is some(digits) {
+    return :imm(try Count.of(try digits.parse_digits(10)))
+  }
+
   unit = try word.last()
   count = try Count.of(try word[..word.size - 1].parse_digits(10))
   match unit {
@@ -86,7 +94,7 @@ pub const standard_terms: List<Term> = [
   :months(12),
 ]
 
-pub spec fn Term.is_forward(self) -> Bool { self is :days(_) | :weeks(_) | :months(_) }
+pub spec fn Term.is_forward(self) -> Bool { self is :days(_) | :weeks(_) | :months(_) | :imm(_) }
 
 // Whether the pair's conventions demand that terms in months stay in their target month.
 pub spec fn must_stay_in_month(pair: Pair, spot: Date) -> Bool {
@@ -118,6 +126,8 @@ pub spec fn Term.allows(self, pair: Pair, trade_date: Date, spot: Date, date: Da
       and date >= trade_date
       and is_month_end(pair, date)
       and pair.covers(month.last_day())
+    :imm(count) => imm.nth_after(spot, count) is some(wednesday)
+      and is_first_open_after(pair, wednesday, 0, date)
   }
 }
 
@@ -161,6 +171,7 @@ pub spec fn Term.plainly_ends(self, trade_date: Date, spot: Date, date: Date) ->
     :months(count) => spot.plus_months(count) == date
     :value_date(named) => date == named
     :month_end(month) => date == month.last_day()
+    :imm(count) => imm.nth_after(spot, count) == date
   }
 }
 
@@ -244,6 +255,8 @@ pub fn Term.settle(self, pair: Pair, trade_date: Date, spot: Settlement) -> Sett
     :months(count) => months_after(pair, spot.date, count)
     :value_date(date) => on_day(pair, trade_date, date)
     :month_end(month) => at_end_of(pair, trade_date, month)
+    :imm(count) =>
+      following(calendars, imm.nth_after(spot.date, count) else fail NoDate.out_of_range)
   }
 }
 

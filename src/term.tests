@@ -12,6 +12,8 @@ test "a term reads back from its text, in either case" (term: Term) {
 
 expect Term.read("2Y") == :months(24)
 expect Term.read("1D") == Term.read("SN")
+expect Term.read("imm01") == :imm(1)
+expect Term.read(each("IMM+1", "IMM-1", "IMM 1", "IMM1M", "1IMM")) is none
 
 test "other words aren't terms" {
   expect Term.read(each("", "M", "0M", "-1W", "+1W", "1.5Y", "3", "1Q", "1é", " 1W", "999999Y"))
@@ -72,8 +74,8 @@ test "a day that the target month lacks becomes its last, and later terms don't 
 }
 
 test "a term that's too long has no date" {
-  expect date_of(eur_usd(), "2027-01-07", "2Y") fails :not_covered("EUR", _)
-  expect date_of(eur_usd(), "2027-01-07", each("8000Y", "3652424W")) fails :out_of_range
+  expect date_of(eur_usd(), "2027-01-07", each("2Y", "IMM9")) fails :not_covered("EUR", _)
+  expect date_of(eur_usd(), "2027-01-07", each("8000Y", "3652424W", "IMM40000")) fails :out_of_range
 }
 
 test "a date or a month has to be written in full" {

@@ -13,7 +13,8 @@ import ladder/report
 data Options {
   desk: cli.File,  // the JSON file of calendars and pairs
   pair: Text,      // such as EUR/USD
-  // such as TOD, TOM, SN, 10D, 1W, 3M, 1Y, 2027-06-16 or 2027-05 (default: the standard ones to 1Y)
+  // such as TOD, TOM, SN, 10D, 1W, 3M or 1Y, a value date (2027-06-16), a month's last open day
+  // (2027-05), or IMM1, IMM2 and so on (default: the standard ones to 1Y)
   terms: List<Term>,
   at: time.Timestamp?,  // when the deal is made, such as 2027-03-25T14:20:00Z (default: now)
 }

@@ -55,7 +55,7 @@ test "each refusal has its message and exit code" with scenarios {
       == refusal(2, "USD/EUR isn't among the desk's pairs (EUR/USD, GBP/USD, USD/CAD, EUR/GBP)")
     expect run_command("desk EUR/USD 3Q") == refusal(
       2,
-      "TERM must be TOD, TOM, SPOT, SN or a term such as 10D, 1W, 3M, 1Y, 2027-06-16 or 2027-05 (see --help)",
+      "TERM must be TOD, TOM, SPOT, SN or a term such as 10D, 1W, 3M, 1Y, 2027-06-16, 2027-05 or IMM1 (see --help)",
     )
     expect run_command("bad EUR/USD") == refusal(2, "bad: pairs: is needed")
     expect run_command("gone EUR/USD") == refusal(2, `"gone": no such file or folder`)
@@ -82,7 +82,7 @@ test "a value date that can't settle is listed with its reason, and isn't an err
 
 test "a malformed term exits with 2, and prints no table" with scenarios {
   with_tool(() => {
-    for word in ["2027-02-30", "2027-6-16", "2027-13"] {
+    for word in ["2027-02-30", "2027-6-16", "2027-13", "IMM", "IMM0"] {
       ended = run_command("desk EUR/USD 1W {word} --at 2027-03-25T14:20:00Z")
       expect ended.exit_code == 2 and ended.stdout == ""
     }
