@@ -9,6 +9,7 @@ import ./src/cutoff { is_binding, is_earlier, is_later, is_warning_due }
 import ./src/daily_time
 import ./src/dates { is_on_a_date }
 import ./src/pair
+import ./src/placement
 import ./src/settlement
 import ./src/spot { could_be_spot, explains_spot, is_spot }
 import ./src/term
@@ -34,7 +35,9 @@ pub type Closure = calendar.Closure
 pub type Cutoff = cutoff.Cutoff
 pub type MonthRule = settlement.MonthRule
 pub type NoDate = dates.NoDate
+pub type Placement = placement.Placement
 pub type Settlement = settlement.Settlement
+pub type StandardDate = placement.StandardDate
 pub type TimeLeft = cutoff.TimeLeft
 
 pub data Row {
@@ -45,6 +48,8 @@ pub data Row {
   cutoff: Cutoff,           // The earlier of the two currencies' cutoffs on this date.
   // The other cutoff, if it's approaching while the earlier one still has ample time.
   later_warning: Cutoff? = none,
+  // Where a value date, a month or an IMM date lies among the standard terms. Other rows have none.
+  placement: Placement? = none,
 }
 
 // Whether the row has one approaching cutoff if a warning is due, and none otherwise.
@@ -182,7 +187,8 @@ pub fn build(pair: Pair, terms: [Term], now: Moment) -> Ladder fails NoDate {
   is_open_today = calendar.can_settle(pair.calendars(), today)
   standard = spot.settle(pair, today)
   (dated, omitted) = settle_all(once_each_with_spot(terms), pair, today, standard)
-  rows = make_rows(dated, pair, standard.date, now)
+  var rows = make_rows(dated, pair, standard.date, now)
+  place_broken_dates(edit rows, pair, today, standard)
 
   // The lemma below requires these, and without them its proof takes a long search.
   prove pair.covers(today) and today <= standard.date
@@ -334,4 +340,15 @@ spec fn is_row_for(row: Row, dated: Dated, spot_date: Date) -> Bool {
   row.term == dated.term
     and identical(row.settlement, dated.settlement)
     and row.days_from_spot == days_between(spot_date, row.settlement.date)
+}
+
+fn place_broken_dates(edit rows: [Row], pair: Pair, today: Date, spot: Settlement) {
+  if not rows.any(row => row.term.is_broken()) { return }
+
+  standard = placement.standard_dates(pair, today, spot)
+  for edit row in rows {
+    if row.term.is_broken() {
+      row.placement = placement.place(row.settlement.date, standard)
+    }
+  }
 }

@@ -27,6 +27,10 @@ pub fn text(ladder: Ladder) -> Text {
   page += line("Same-day payment: {same_day_text(ladder)}")
   page += "\n{unicode.format_table(cells(ladder.rows), Column.all.map(column => column.align))}\n"
   page += line("Days from first to last: {ladder.span()}")
+  for row in ladder.rows {
+    if row.placement is some(placement) { page += line("{row.term} is {placement}") }
+  }
+
   for omission in ladder.omitted { page += line("No {omission.term}: {omission.reason}") }
   page
 }

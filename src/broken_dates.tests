@@ -36,6 +36,9 @@ test "a value date settles on its day, before spot or after it, and appears once
     2027-06-30  Wed 2027-06-30    91    14       EUR 96d 23h
 
     Days from first to last: 92
+    2027-03-30 is on TOM
+    2027-06-16 is day 19 of 33 from 2M to 3M
+    2027-06-30 is on 3M
     """
 }
 
@@ -68,13 +71,16 @@ test "a month settles on its last open day, whatever the pair's conventions" {
     2027-06  Wed 2027-06-30    83    33       EUR 85d 2h  month end
 
     Days from first to last: 83
+    2027-05 is day 18 of 29 from 1M to 2M
+    2027-06 is day 22 of 30 from 2M to 3M
     """
 }
 
 test "the trade date's own month has a date until its last open day rolls over" {
   pair = example_pair("EUR/USD")
-  row = ask(pair, "2027-05", "2027-05-28T12:00:00Z").rows[0]
-  expect row.settlement.date == day("2027-05-28") and row.days_from_spot == -4
+  built = ask(pair, "2027-05", "2027-05-28T12:00:00Z")
+  expect built.rows[0].settlement.date == day("2027-05-28") and built.rows[0].days_from_spot == -4
+  expect footer(built) == ["2027-05 is on TOD"]
 
   late = ask(pair, "2027-05 2027-04 2026-12", "2027-05-28T21:00:00Z")
   expect late.trade_date == day("2027-05-31")
@@ -105,9 +111,13 @@ test "a month has to be covered to its end, even if that's a weekend" {
 
 test "IMM1 is the first IMM date after spot, and never spot itself" {
   pair = example_pair("EUR/USD")
-  expect dates(ask(pair, "imm1 IMM2", "2027-06-11T12:00:00Z"))
-    == ["SPOT 2027-06-15", "IMM1 2027-06-16", "IMM2 2027-09-15"]
-  expect dates(ask(pair, "IMM1", "2027-06-14T12:00:00Z")) == ["SPOT 2027-06-16", "IMM1 2027-09-15"]
+  friday = ask(pair, "imm1 IMM2", "2027-06-11T12:00:00Z")
+  expect dates(friday) == ["SPOT 2027-06-15", "IMM1 2027-06-16", "IMM2 2027-09-15"]
+  expect footer(friday) == ["IMM1 is on SN", "IMM2 is on 3M"]
+
+  monday = ask(pair, "IMM1", "2027-06-14T12:00:00Z")
+  expect dates(monday) == ["SPOT 2027-06-16", "IMM1 2027-09-15"]
+  expect footer(monday) == ["IMM1 is day 30 of 31 from 2M to 3M"]
 }
 
 test "a closed IMM date rolls forward, and comes before a value date on the same day" {
@@ -118,10 +128,75 @@ test "a closed IMM date rolls forward, and comes before a value date on the same
     2027-06-17  Thu 2027-06-17    78     0       EUR 83d 23h
 
     Days from first to last: 78
+    IMM1 is day 20 of 33 from 2M to 3M
+    2027-06-17 is day 20 of 33 from 2M to 3M
     """
 }
 
 test "a closed IMM date that would roll to spot isn't IMM1" {
   expect dates(ask(eur_usd_with_feast(), "IMM1", "2027-06-14T12:00:00Z"))
     == ["SPOT 2027-06-17", "IMM1 2027-09-15"]
+}
+
+test "spot names a date that TOM shares, and whole years count as far as they're covered" {
+  var pair = example_pair("USD/CAD")
+  built = ask(pair, "2027-06-09 2027-06-08 2028-09-15", "2027-06-08T19:30:00Z")
+  expect body(built).lines()[1] == "2027-06-08  Tue 2027-06-08    -1     0       CAD MISSED"
+  expect footer(built)
+    == ["2027-06-08 is on TOD", "2027-06-09 is on SPOT", "2028-09-15 is day 98 after 1Y"]
+
+  pair.base.calendar.covers.last = day("2029-12-31")
+  pair.quote.calendar.covers.last = day("2029-12-31")
+  expect footer(ask(pair, "2028-09-15", "2027-06-08T19:30:00Z"))
+    == ["2028-09-15 is day 98 of 367 from 1Y to 2Y"]
+}
+
+test "a term that's asked for doesn't place a date unless it's standard, and No lines come last" {
+  expect footer(ask(example_pair("EUR/USD"), "2Y 18M 2028-10-02 2028-09", "2027-03-25T14:20:00Z"))
+    == [
+      "2028-09 is day 182 after 1Y",
+      "2028-10-02 is day 185 after 1Y",
+      "No 2Y: the EUR calendar doesn't cover 2029-03-31",
+    ]
+}
+
+// Its calendars run to the year 9999, and it's closed from `first` to `last`.
+fn closed_between(first: Str, last: Str) -> Pair {
+  closed = day(first).through(day(last)).map(date => "{date}")
+  var pair = eur_usd(closed.map(text => text[..]))
+  pair.base.calendar.covers.last = day("9999-12-31")
+  pair.quote.calendar.covers.last = day("9999-12-31")
+  pair
+}
+
+test "a standard term with no date is passed over, and later years still count" {
+  pair = closed_between("2029-01-01", "2029-01-31")
+  expect footer(ask(pair, "2028-12-29 2029-02-01 9999-12", "2027-01-07T12:00:00Z")) == [
+    "2028-12-29 is day 353 of 731 from 1Y to 3Y",
+    "2029-02-01 is day 387 of 731 from 1Y to 3Y",
+    "9999-12 is day 354 after 7972Y",
+  ]
+}
+
+test "of the terms that share a date, the first is named, on either side" {
+  pair = closed_between("2027-01-18", "2027-01-29")
+  expect footer(ask(pair, "2027-01-15 2027-02-01 2027-02-02", "2027-01-07T12:00:00Z")) == [
+    "2027-01-15 is day 3 of 20 from SN to 1W",
+    "2027-02-01 is on 1W",
+    "2027-02-02 is day 1 of 10 from 1W to 1M",
+  ]
+}
+
+test "the standard terms are taken in order of date, even if a month comes before a week" {
+  // Spot is 28 January. 3W rolls on to 1 March, and 1M turns back to 17 February.
+  pair = closed_between("2027-02-18", "2027-02-28")
+  expect footer(ask(pair, "2027-02-15 2027-03-02", "2027-01-26T12:00:00Z"))
+    == ["2027-02-15 is day 4 of 6 from 2W to 1M", "2027-03-02 is day 1 of 28 from 3W to 2M"]
+}
+
+test "a caller reads a row's place as data" {
+  built = ask(example_pair("EUR/USD"), "2027-06-16 61D", "2027-03-25T14:20:00Z")
+  earlier = ladder.StandardDate { term: :months(2), date: day("2027-05-28") }
+  later = ladder.StandardDate { term: :months(3), date: day("2027-06-30") }
+  expect built.rows.map(row => row.placement) == [none, none, :between(earlier, later, 19, 33)]
 }

@@ -234,6 +234,39 @@ test "a day that's offered can be asked for and got, and none on its side is nea
   }
 }
 
+// No deal's calendars reach as far as 5Y.
+const standard_words = "SPOT TOD TOM SN 1W 2W 3W 1M 2M 3M 4M 5M 6M 9M 1Y 2Y 3Y 4Y 5Y"
+
+// Each standard term's date, with the word that names it.
+fn Model.standard_dates(self) -> Map<Date, Text> {
+  var names = Map<Date, Text>()
+  for word in standard_words.words() {
+    date = @date(Term.read(word) else panic("it's a term")) else continue
+    if not names.has(date) { names[date] = word }
+  }
+
+  names
+}
+
+fn model_place(date: Date, names: Map<Date, Text>) -> Text {
+  if names.get(date) is some(word) { return "on {word}" }
+  earlier = names.keys().filter(each => each < date).max() else panic("TOD or TOM is earlier")
+  day = time.days_between(earlier, date)
+  later =
+    names.keys().filter(each => each > date).min() else return "day {day} after {names[earlier]}"
+  "day {day} of {time.days_between(earlier, later)} from {names[earlier]} to {names[later]}"
+}
+
+test "each broken date has the model's place, and no other row has one" {
+  (built, model) = ladder_and_model(deals.draw(each(0..deals.count))) else return
+  names = model.standard_dates()
+  for row in built.rows {
+    is_placed = row.term is :value_date(_) | :month_end(_) | :imm(_)
+    expect row.placement.map(place => "{place}")
+      == if is_placed { some(model_place(row.settlement.date, names)) } else { none }
+  }
+}
+
 fn model_cutoffs(deal: Deal, date: Date) -> List<Cutoff> {
   both = [deal.pair.base, deal.pair.quote].map(currency => {
     at = model_moment(currency.cutoff, date)
@@ -491,6 +524,11 @@ fn edges_met(deal: Deal) -> List<Text> {
     if row.term is :months(_) and row.settlement.month_rule is some(rule) { met.push(rule.label) }
     if row.term is :imm(_) and row.settlement.odd_days() > 0 { met.push("an IMM date rolls") }
     if row.later_warning is not none { met.push("only the later cutoff warns") }
+    if row.placement is some(:on(_)) { met.push("a date is on a standard term") }
+    if row.placement is some(:after(_, _)) { met.push("no standard term is later") }
+    if row.placement is some(:between(_, _, _, length)) and length > 400 {
+      met.push("a year is passed over")
+    }
   }
 
   for omission in built.omitted {
@@ -518,16 +556,19 @@ test "the deals meet every edge" {
   var met = Set<Text>()
   for seed in 0..deals.count { met.extend(edges_met(deals.draw(seed))) }
   expect met.keys().sorted() == [
+    "a date is on a standard term",
     "a date is past",
     "a month has no open day left",
     "a month is closed",
     "a month is partly covered",
+    "a year is passed over",
     "an IMM date rolls",
     "just before a rollover",
     "kept in month",
     "month end",
     "no next day is offered",
     "no previous day is offered",
+    "no standard term is later",
     "on a cutoff",
     "on a rollover",
     "only the later cutoff warns",

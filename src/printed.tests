@@ -143,7 +143,7 @@ test "the same-day line offers time only until the first cutoff" {
   check_cutoff(second, both[1], built.as_of)
 }
 
-test "the printed steps add up to the printed span, and each term with no date follows it" {
+test "the printed steps add up to the printed span, and only places and reasons follow it" {
   (built, lines) = printed(each(0..deals.count)) else return
   end = 5 + built.rows.size
   table = lines[5..end].map(line => cells_of(line, lines[4]))
@@ -152,5 +152,7 @@ test "the printed steps add up to the printed span, and each term with no date f
   expect lines[end].is_empty()
   expect span == table.filter_map(cells => cells[3].to_int()).sum()
   expect span == time.days_between(dates[0], dates[dates.size - 1])
-  expect lines[end + 2..] == built.omitted.map(each => "No {each.term}: {each.reason}")
+
+  places = built.rows.filter_map(row => "{row.term} is {try row.placement}")
+  expect lines[end + 2..] == places + built.omitted.map(each => "No {each.term}: {each.reason}")
 }

@@ -94,6 +94,9 @@ pub const standard_terms: List<Term> = [
   :months(12),
 ]
 
+// A broken date isn't a length of time from spot, so its row says which standard terms it's near.
+pub fn Term.is_broken(self) -> Bool { self is :value_date(_) | :month_end(_) | :imm(_) }
+
 pub spec fn Term.is_forward(self) -> Bool { self is :days(_) | :weeks(_) | :months(_) | :imm(_) }
 
 // Whether the pair's conventions demand that terms in months stay in their target month.
