@@ -9,7 +9,7 @@ import ./src/cutoff { is_binding, is_earlier, is_later, is_warning_due }
 import ./src/daily_time
 import ./src/dates { is_on_a_date }
 import ./src/pair
-import ./src/placement
+import ./src/placement { is_in_order, lists_standard_dates }
 import ./src/settlement
 import ./src/spot { could_be_spot, explains_spot, is_spot }
 import ./src/term
@@ -61,6 +61,14 @@ pub spec fn Row.warns_when_due(self, pair: Pair, now: Moment) -> Bool {
     and @cutoff.left is :ample(_)
     and later.left is :approaching(_)
     and is_later(later, pair, @settlement.date, now)
+}
+
+// Whether the row has a true placement if it's for a broken date, and none otherwise.
+pub spec fn Row.is_placed_rightly(self, pair: Pair, trade_date: Date, spot: Date) -> Bool {
+  opaque
+  found = @placement else return @term is not :value_date(_) | :month_end(_) | :imm(_)
+  @term is :value_date(_) | :month_end(_) | :imm(_)
+    and found.is_true_of(@settlement.date, pair, trade_date, spot)
 }
 
 // A term that was asked for, but has no settlement date.
@@ -126,6 +134,12 @@ pub fn build(pair: Pair, terms: [Term], now: Moment) -> Ladder fails NoDate {
   }
 
   claim if succeeds {
+    every omission in result.omitted {
+      omission.term.is_refused_for(omission.reason, pair, result.trade_date)
+    }
+  }
+
+  claim if succeeds {
     result.pair == pair.name()
       and result.as_of == now
       and is_trade_date(pair, now, result.trade_date)
@@ -153,6 +167,12 @@ pub fn build(pair: Pair, terms: [Term], now: Moment) -> Ladder fails NoDate {
 
   claim if succeeds {
     every row in result.rows { row.warns_when_due(pair, now) }
+  }
+
+  claim if succeeds {
+    every row in result.rows {
+      row.is_placed_rightly(pair, result.trade_date, result.spot_date)
+    }
   }
 
   // Whatever the conventions, no date is in the past, and every forward runs for at least a day.
@@ -187,11 +207,12 @@ pub fn build(pair: Pair, terms: [Term], now: Moment) -> Ladder fails NoDate {
   is_open_today = calendar.can_settle(pair.calendars(), today)
   standard = spot.settle(pair, today)
   (dated, omitted) = settle_all(once_each_with_spot(terms), pair, today, standard)
-  var rows = make_rows(dated, pair, standard.date, now)
-  place_broken_dates(edit rows, pair, today, standard)
 
-  // The lemma below requires these, and without them its proof takes a long search.
+  // The lemmas below require these, and without them their proofs take a long search.
   prove pair.covers(today) and today <= standard.date
+
+  neighbors = neighbors_for(dated, pair, today, standard)
+  rows = make_rows(dated, neighbors, pair, standard.date, now)
 
   prove every row in rows {
     row.settlement.date >= today
@@ -258,6 +279,7 @@ fn settle_all(
   }
 
   claim every each in result.1 { each.term.has_no_date(pair, today, spot.date) }
+  claim every each in result.1 { each.term.is_refused_for(each.reason, pair, today) }
 
   var dated = List<Dated>(), omitted = List<Omission>()
   for at, term in terms {
@@ -282,6 +304,39 @@ fn settle_all(
   (dated, omitted)
 }
 
+// The standard terms' dates, which are only worked out if there's a broken date to place.
+fn neighbors_for(dated: [Dated], pair: Pair, today: Date, spot: Settlement) -> List<StandardDate> {
+  proved require pair.covers(today), today <= spot.date, pair.is_open(spot.date)
+  proved require every each in dated {
+    each.term.allows(pair, today, spot.date, each.settlement.date)
+  }
+
+  claim can_place(dated, result)
+  claim every each in dated {
+    if each.term.is_broken() { lists_standard_dates(result, pair, today, spot.date) }
+  }
+
+  if not dated.any(each => each.term.is_broken()) { return [] }
+
+  neighbors = placement.standard_dates(pair, today, spot)
+  prove every each in dated {
+    any neighbor in neighbors { neighbor.date <= each.settlement.date }
+  } by {
+    term.is_ahead_and_covered(each.term, pair, today, spot.date, each.settlement.date)
+    placement.has_earlier(each.settlement.date, pair, today, spot.date)
+  }
+
+  neighbors
+}
+
+spec fn can_place(dated: [Dated], neighbors: [StandardDate]) -> Bool {
+  is_in_order(neighbors) and every each in dated {
+    if each.term.is_broken() {
+      any neighbor in neighbors { neighbor.date <= each.settlement.date }
+    }
+  }
+}
+
 // Whether the rows are in order, each counts the days from the one above, and the counts add up to
 // the days from the first row to the last.
 pub spec fn counts_add_up(rows: [Row]) -> Bool {
@@ -295,7 +350,14 @@ pub spec fn counts_add_up(rows: [Row]) -> Bool {
     }
 }
 
-fn make_rows(dated: [Dated], pair: Pair, spot_date: Date, now: Moment) -> List<Row> {
+fn make_rows(
+  dated: [Dated],
+  neighbors: [StandardDate],
+  pair: Pair,
+  spot_date: Date,
+  now: Moment,
+) -> List<Row> {
+  proved require can_place(dated, neighbors)
   proved require every i in 1..dated.size {
     dated[i - 1].settlement.date <= dated[i].settlement.date
   }
@@ -310,6 +372,11 @@ fn make_rows(dated: [Dated], pair: Pair, spot_date: Date, now: Moment) -> List<R
   claim every row in result { is_binding(row.cutoff, pair, row.settlement.date, now) }
   claim every row in result { is_earlier(row.cutoff, pair, row.settlement.date, now) }
   claim every row in result { row.warns_when_due(pair, now) }
+  claim every row in result, today: Date {
+    if not row.term.is_broken() or lists_standard_dates(neighbors, pair, today, spot_date) {
+      row.is_placed_rightly(pair, today, spot_date)
+    }
+  }
 
   var rows = List<Row>()
   for at, each in dated {
@@ -330,6 +397,7 @@ fn make_rows(dated: [Dated], pair: Pair, spot_date: Date, now: Moment) -> List<R
       days_from_previous: days_between(previous, date),
       cutoff: cutoffs[0],
       later_warning: cutoff.later_warning(cutoffs[0], cutoffs[1]),
+      placement: if each.term.is_broken() { placement.place(date, neighbors) } else { none },
     })
   }
 
@@ -340,15 +408,4 @@ spec fn is_row_for(row: Row, dated: Dated, spot_date: Date) -> Bool {
   row.term == dated.term
     and identical(row.settlement, dated.settlement)
     and row.days_from_spot == days_between(spot_date, row.settlement.date)
-}
-
-fn place_broken_dates(edit rows: [Row], pair: Pair, today: Date, spot: Settlement) {
-  if not rows.any(row => row.term.is_broken()) { return }
-
-  standard = placement.standard_dates(pair, today, spot)
-  for edit row in rows {
-    if row.term.is_broken() {
-      row.placement = placement.place(row.settlement.date, standard)
-    }
-  }
 }

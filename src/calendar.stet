@@ -112,6 +112,7 @@ pub fn first_open_in(calendars: [Calendar], period: Period) -> Date? {
     none_open(calendars, period) and all_know(calendars, period.last)
   }
 
+  claim never fails :before_trade_date | :closed(_)
   claim if fails and all_know(calendars, period.first) {
     none_open(calendars, period) and not all_know(calendars, period.last)
   }
@@ -136,6 +137,7 @@ pub fn last_open_in(calendars: [Calendar], period: Period) -> Date? {
   }
 
   claim if succeeds and result is none { none_open(calendars, period) }
+  claim never fails :before_trade_date | :closed(_)
   claim if fails and all_know(calendars, period.last) { none_open(calendars, period) }
 
   var date = period.last

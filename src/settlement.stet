@@ -53,6 +53,7 @@ pub fn following(calendars: [Calendar], unadjusted: Date) -> Settlement {
     every spot: Date? { result.is_explained(calendars, spot) }
   }
 
+  claim never fails :before_trade_date | :closed(_)
   claim if fails and all_know(calendars, unadjusted) {
     every day: Date {
       if day >= unadjusted { not all_open(calendars, day) }
@@ -117,6 +118,7 @@ pub fn month_end(calendars: [Calendar], unadjusted: Date) -> Settlement {
 
   claim if succeeds { result.is_explained(calendars, none) }
   claim if succeeds { all_know(calendars, unadjusted.year_month().last_day()) }
+  claim never fails :before_trade_date | :closed(_)
   claim if fails and all_know(calendars, unadjusted.year_month().last_day()) {
     every day: Date {
       if month_number(day) == month_number(unadjusted) { not all_open(calendars, day) }
