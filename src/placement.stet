@@ -2,7 +2,7 @@
 import time { Date, days_between }
 import ./pair { Pair }
 import ./settlement { Settlement }
-import ./term { Count, Term, has_one_date, standard_terms }
+import ./term { Term, has_one_date, standard_terms }
 
 pub data StandardDate { term: Term, date: Date }
 
@@ -178,12 +178,6 @@ fn terms_within_cover(pair: Pair, spot: Date) -> List<Term> {
     }
 
     terms.push(:months(12 * years))
-  }
-
-  prove every count: Count, trade_date: Date, date: Date {
-    if Term.months(count).allows(pair, trade_date, spot, date) {
-      count / 12 <= last.year - spot.year
-    }
   }
 
   terms
