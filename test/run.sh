@@ -39,6 +39,25 @@ awk '
 ' out > totals
 echo "11001 0 11000 11000" | diff - totals
 
+# Every day, month and IMM date of the 90 years from 2028 is either placed or closed.
+awk 'BEGIN {
+  split("31 28 31 30 31 30 31 31 30 31 30 31", days)
+  for (y = 2028; y < 2118; y++) for (m = 1; m <= 12; m++) {
+    printf "%d-%02d\n", y, m
+    if (m % 3 == 0) print "IMM" (4 + ++imm)
+    last = days[m] + (m == 2 && y % 4 == 0 && y != 2100)
+    for (d = 1; d <= last; d++) printf "%d-%02d-%02d\n", y, m, d
+  }
+}' > terms
+"$PROGRAM" desk.json C1/C2 $(cat terms) --at 2027-01-07T12:00:00Z > out
+
+awk '
+  / is (on [0-9]+Y|day [0-9]+ of [0-9]+ from [0-9]+[MY] to [0-9]+Y)$/ { print $1 }
+  /^No [-0-9]+: banks are closed for / { print substr($2, 1, 10) }
+' out | sort > answered
+sort terms | diff - answered
+grep -q '^2117-12 is day 354 of 365 from 90Y to 91Y$' out
+
 # Without --at, the ladder is for the present.
 before=$(date -u +%F)
 "$PROGRAM" desk.json C149/C150 > out

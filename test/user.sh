@@ -23,6 +23,13 @@ SPOT settles on 2027-03-31, 0 days from spot
 3M settles on 2027-06-30, 91 days from spot
 END
 
+run_example broken_dates.stet
+diff - printed <<'END'
+IMM1 is 19/33 of the way from 2027-05-28 to 2027-06-30
+2027-10 is 29/92 of the way from 2027-09-30 to 2027-12-31
+Offer 2027-06-01 instead of 2027-05-31
+END
+
 run_example by_hand.stet
 diff - printed <<'END'
 Independence Day holds up spot
