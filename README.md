@@ -35,6 +35,36 @@ A term is `TOD` (the trade date), `TOM` (the next open day), `SPOT`, `SN` (the o
 
 It exits with 1 if the calendars don't cover the trade date and spot, 2 for a mistake in the arguments or the desk's file, and 3 if the output couldn't be written.
 
+### Broken dates
+
+Three more kinds of term mix with those above:
+
+| Term | Settles on |
+|-|-|
+| A value date, such as `2027-06-16` | That very day, from the trade date on, or not at all |
+| A month, such as `2027-05` | Its last open day, whatever the pair's conventions. The calendars have to cover it to its end, and ODD is measured from its last day |
+| `IMM1`, `IMM2` and so on | The first, second or later IMM date after spot, which is the third Wednesday of March, June, September or December. A closed one rolls forward |
+
+    $ out/ladder examples/desk.json EUR/USD 2027-07-08 2027-05 IMM1 2028-09-15 2027-05-31 --at 2027-04-06T12:00:00Z
+    …
+    TERM        SETTLES         DAYS  STEP  ODD  CUTOFF       MOVED BY
+    SPOT        Thu 2027-04-08     0     0       EUR 2d 2h
+    2027-05     Fri 2027-05-28    50    50   -3  EUR 52d 2h   month end; weekend; USD Memorial Day (31 May)
+    IMM1        Wed 2027-06-16    69    19       EUR 71d 2h
+    2027-07-08  Thu 2027-07-08    91    22       EUR 93d 2h
+    2028-09-15  Fri 2028-09-15   526   435       EUR 528d 2h
+
+    Days from first to last: 526
+    2027-05 is day 18 of 29 from 1M to 2M
+    IMM1 is day 8 of 30 from 2M to 3M
+    2027-07-08 is on 3M
+    2028-09-15 is day 158 after 1Y
+    No 2027-05-31: banks are closed for USD Memorial Day (previous 2027-05-28, next 2027-06-01)
+
+Each of their rows gets a line that places it among the standard terms. Those are the default ladder's and every later whole year, whether or not you asked for them, apart from any with no date. Both counts run from the earlier term. If several terms share a date, SPOT is named if it's among them, and otherwise the first in the default ladder's order.
+
+A closed value date or `TOD` is listed with who's closed, or `the weekend`, and the nearest open days. A side says `none` if it has no open day that's covered and on or after the trade date. An earlier date or month, or the trade date's own month with no open day left, says `it's before the trade date`.
+
 ## The desk's file
 
 Start from [examples/desk.json](examples/desk.json), whose holidays and cutoffs are only illustrations. Each entry in `calendars` has:
@@ -62,6 +92,8 @@ Add it to a Stet project with `stet add FOLDER fx/ladder`, and import `fx/ladder
 
 `ladder.build(pair, terms, now)` in [ladder.stet](ladder.stet) returns the table as data, and `report.text` lays it out. Get a pair from `desk.parse`, as [examples/three_months.stet](examples/three_months.stet) does, or build a [`Pair`](src/pair.stet) yourself, as [examples/by_hand.stet](examples/by_hand.stet) does. A row's `cutoff` is the earlier of its two, and `later_warning` has the other whenever CUTOFF shows both. The library reads no file or clock.
 
+The broken dates are the terms `:value_date(date)`, `:month_end(month)` and `:imm(count)`. Their rows have a [`placement`](src/placement.stet), with the neighboring terms, their dates and both counts. A closed day's reason is `:closed`, whose [`ClosedDay`](src/closed_day.stet) has the closures and the days to offer. [examples/broken_dates.stet](examples/broken_dates.stet) reads both.
+
 Time zones come from a copy of the tz database that's built in, so rebuild with a newer Stet when a country changes its clocks' rules.
 
 ## What's proved and what's tested
@@ -74,6 +106,9 @@ Of `ladder.build`, for any pair, terms and time:
 - Each date is a weekend or a holiday in none of the required calendars, and they cover every day from the trade date to it.
 - Spot is the earliest open day that gives each currency its delay. `TOM`, and terms in days or weeks, are the first open day once the term has run.
 - A term in months is on the one day that `month_roll` and `end_of_month` give it, and so in its target month when they demand it. It only turns back from the end of a month that the calendars cover.
+- A value date settles on that very day or not at all. A month settles on its last open day or not at all, and only if it's covered to its end. An IMM date is the first open day from the right third Wednesday after spot.
+- A term is said to be before the trade date just when it's an earlier date or month, or the trade date's own month, covered to its end, with no open day left. Otherwise a value date or `TOD` with no date is said to be closed just when it's covered. That reason has the day's weekends, or if there are none all its holidays, and nothing else. Each day that it offers can be asked for and got, and none on its side is nearer. If it offers none, there's none.
+- Each broken date's row, and no other, is placed by the nearest standard terms, on the dates that they get when they're asked for. Its counts are the true distances, and a shared date is named by the right term.
 - No date is before the trade date, and every forward is after spot.
 - The rows are in order of date, the day counts are the true distances, and the steps add up exactly to the days from the first row to the last. The odd days are measured from the plain calendar's date.
 - Each row but spot's has the month rule that applied, and every weekend and holiday on the days that it was moved past, apart from a holiday on any of the calendars' weekends. Under `end_of_month` it has those that made spot the end of its month too, unless `month_roll` alone gives the same date. It has no others. Each one on spot's row is real, and lengthened a currency's delay, closed a day that could have been spot, or is a weekend between the plain calendar's date and spot.
@@ -91,13 +126,13 @@ On a thousand random deals, which reach the ends of the calendars, changes of th
 - That spot's row has all the holidays that it should, and only those of the currency that was ready last. That no holiday is shown twice, even if its calendar is required twice, and that those shown are enough to put each date where it is.
 - That each holiday shown moves its row's date, alone or with some of the others. Every choice among them is tried, on rows with up to eight.
 - A rollover or a cutoff at a time that the clocks skip.
-- The reason that's given for a term with no date.
-- The printed page, which is read back and compared with the ladder: its heading, every cell under its own column, the span, and the terms with no date. Each line's `SOON` is also compared with the pair's own warnings.
+- The other reasons for a term with no date: a day that isn't covered or a month with no open day. That a closed day's holidays are named once each and in order, and the wording of that reason and of each place.
+- The printed page, which is read back and compared with the ladder: its heading, every cell under its own column, the span, the places, and the terms with no date. Each line's `SOON` is also compared with the pair's own warnings.
 
 On those deals, and 5,000 more with holidays and unusual weekends crowded around spot, that spot's row is enough to explain it: spot is the same with only the holidays shown, and with weekends only if the row has one.
 
 On random pairs, that a valid desk's file is accepted, and keeps its rollovers, cutoffs and warnings. On random terms, that each reads back from its text.
 
-By examples: that `sat` and the other names are the right days of the week (the proofs take that as given), which mistakes in the file are refused, its defaults, and the command's arguments, messages and exit codes. test/run.sh runs the built command on a very large desk, and test/user.sh runs the examples from another project.
+By examples: that `sat` and the other names are the right days of the week (the proofs take that as given), which terms are malformed, a term that runs past the year 9999, which mistakes in the file are refused, its defaults, and the command's arguments, messages and exit codes. test/run.sh runs the built command on a very large desk, and test/user.sh runs the examples from another project.
 
 Nothing has been compared with a market's published dates, so the model shares this project's reading of the conventions (see NOTES.md).
