@@ -1,7 +1,7 @@
 # Notes
 
 ## Open questions about the spec
-None.
+- What should a term in days or weeks do if `day_roll` would turn it back onto spot? With spot on Fri 2027-05-28, the last open day of May, that's SN, 2D and 3D. The ticket for `day_roll` says to take the previous open day, but rule 5 forbids a forward on spot. For now the rule wins, and the term takes the next open day, 1 June, as it does under `following`. The other choice is to give it no date.
 
 ## Rules that must always hold
 1. I'm never given a settlement date on which a bank that my pair needs is closed, or might be.
@@ -17,6 +17,8 @@ None.
 11. A date that I name settles on that very day or not at all, and a month settles on its last open day or not at all.
 12. A day that's offered instead is one that I could ask for and get, and none on its side is nearer.
 13. A date is placed by the nearest standard terms, on the dates that they get when I ask for them, whatever else I ask for.
+14. Unless my pair asks for `modified_following` in `day_roll`, its terms in days and weeks only ever roll forward.
+15. `day_roll` moves only terms in days and weeks, and never one whose plain date is open, or whose next open day is in the same month.
 
 ## Other rules
 - ODD is the difference from the plain calendar: how many days longer or shorter a term is than it would be if banks never closed.
@@ -29,7 +31,8 @@ None.
 - A cutoff or rollover time that a change of the clocks skips or repeats takes its earlier reading.
 - Time left is rounded down when it's printed.
 - Calendars in `also_open` apply to every term, including TOD and TOM, but their cutoffs don't count. Naming one of the pair's own currencies there changes nothing.
-- Terms in days and weeks, and IMM dates, always roll forward, even into the next month.
+- TOM and IMM dates always roll forward, even into the next month.
+- A term that leaves its month because `day_roll` could only turn it back onto spot also shows the holidays between spot and its plain date, since it would have stayed if one of those days were open.
 - If the target month is too short for spot's day, the term ends on that month's last day, which isn't counted as odd.
 - `end_of_month` applies under either `month_roll`.
 - For spot, ODD is measured from the trade date plus the longer delay, in plain days.
