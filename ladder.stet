@@ -20,7 +20,8 @@ pub type Calendar = calendar.Calendar
 pub type Count = term.Count
 pub type Currency = pair.Currency
 pub type DailyTime = daily_time.DailyTime
-pub type MonthRoll = pair.MonthRoll
+pub type DayRoll = pair.Roll
+pub type MonthRoll = pair.Roll
 pub type Pair = pair.Pair
 pub type Period = calendar.Period
 pub type Rollover = pair.Rollover

@@ -1,11 +1,11 @@
 // Value dates, months and IMM dates, as a trader sees them on the example desk.
 import ../ladder { Ladder }
-import ./pair { MonthRoll, Pair }
+import ./pair { Pair, Roll }
 import ../report
 import ./samples { day, eur_usd, example_pair, moment }
 import ./term { Term }
 
-fn ask(pair: Pair, words: Str, now: Str) -> Ladder {
+pub fn ask(pair: Pair, words: Str, now: Str) -> Ladder {
   terms = words.words().map(word => Term.read(word) else panic("a test's term is valid"))
   ladder.build(pair, terms, moment(now))
 }
@@ -16,13 +16,15 @@ fn eur_usd_with_feast() -> Pair {
   pair
 }
 
-fn dates(built: Ladder) -> List<Text> { built.rows.map(row => "{row.term} {row.settlement.date}") }
+pub fn dates(built: Ladder) -> List<Text> {
+  built.rows.map(row => "{row.term} {row.settlement.date}")
+}
 
 // The printed lines below the heading, from the column names on.
-fn body(built: Ladder) -> Text { report.text(built).lines()[4..].join("\n") }
+pub fn body(built: Ladder) -> Text { report.text(built).lines()[4..].join("\n") }
 
 // The printed lines below `Days from first to last`.
-fn footer(built: Ladder) -> List<Text> {
+pub fn footer(built: Ladder) -> List<Text> {
   report.text(built).lines()[built.rows.size + 7..].map(line => "{line}")
 }
 
@@ -60,7 +62,7 @@ test "a past date is refused for that, even if it's closed or isn't covered" {
 test "a month settles on its last open day, whatever the pair's conventions" {
   pair = Pair {
     ..example_pair("EUR/USD"),
-    month_roll: each(MonthRoll.all),
+    month_roll: each(Roll.all),
     end_of_month: each(false, true),
   }
 

@@ -5,7 +5,7 @@ import tzdata
 import zone
 import ./calendar { Calendar, Period, Weekday }
 import ./daily_time { DailyTime }
-import ./pair { Currency, MonthRoll, Pair, Rollover }
+import ./pair { Currency, Pair, Roll, Rollover }
 import ./samples { day }
 import ./term { Term, standard_terms }
 
@@ -26,7 +26,7 @@ pub fn draw(seed: Int) -> Deal {
     base: random_currency("AAA", near, edit rng),
     quote: random_currency("BBB", near, edit rng),
     rollover,
-    month_roll: pick(MonthRoll.all, edit rng),
+    month_roll: pick(Roll.all, edit rng),
     end_of_month: rng.below(2) == 0,
   }
 

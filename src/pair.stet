@@ -11,9 +11,9 @@ pub data Currency {
   warning: Duration = 1h,  // The cutoff is approaching once no more than this is left.
 }
 
-// What a term in months does when it ends on a closed day. Both take the next open day, but
+// What a term does when it ends on a closed day. Both take the next open day, but
 // modified_following takes the previous one instead of leaving the month.
-pub type MonthRoll = following | modified_following
+pub type Roll = following | modified_following
 
 // When one trade date ends and the next begins.
 pub data Rollover {
@@ -26,8 +26,9 @@ pub data Pair {
   quote: Currency,
   rollover: Rollover,
   also_open: List<Calendar> = [],  // Others that have to be open, as USD's is for most crosses.
-  month_roll: MonthRoll = :modified_following,
+  month_roll: Roll = :modified_following,  // For terms in months.
   end_of_month: Bool = true,  // If spot is its month's last open day, so is each term in months.
+  day_roll: Roll = :following,  // For terms in days and weeks, which never turn back onto spot.
 }
 
 pub fn Pair.name(self) -> Text { "{@base.calendar.name}/{@quote.calendar.name}" }

@@ -295,18 +295,17 @@ pub fn Term.settle(self, pair: Pair, trade_date: Date, spot: Settlement) -> Sett
   claim if fails and pair.covers(trade_date) { @has_no_date(pair, trade_date, spot.date) }
   claim if fails reason and pair.covers(trade_date) { @is_refused_for(reason, pair, trade_date) }
 
-  calendars = pair.calendars()
   match self {
     :today => on_day(pair, trade_date, trade_date)
-    :tomorrow => following(calendars, next_day(trade_date))
+    :tomorrow => following(pair.calendars(), next_day(trade_date))
     :spot => spot
-    :days(count) => following(calendars, add_days(spot.date, count))
-    :weeks(count) => following(calendars, add_days(spot.date, 7 * count))
+    :days(count) => days_after(pair, spot.date, count)
+    :weeks(count) => days_after(pair, spot.date, 7 * count)
     :months(count) => months_after(pair, spot.date, count)
     :value_date(date) => on_day(pair, trade_date, date)
     :month_end(month) => at_end_of(pair, trade_date, month)
     :imm(count) =>
-      following(calendars, imm.nth_after(spot.date, count) else fail NoDate.out_of_range)
+      following(pair.calendars(), imm.nth_after(spot.date, count) else fail NoDate.out_of_range)
   }
 }
 
@@ -356,6 +355,18 @@ fn at_end_of(pair: Pair, trade_date: Date, month: YearMonth) -> Settlement {
   }
 
   settlement.month_end(calendars, last)
+}
+
+fn days_after(pair: Pair, spot: Date, days: Int) -> Settlement {
+  calendars = pair.calendars()
+  unadjusted = add_days(spot, days)
+  if pair.day_roll == :following { return following(calendars, unadjusted) }
+
+  in_month = settlement.modified_following(calendars, unadjusted)
+  if in_month.date > spot { return in_month }
+
+  // A forward can't settle on spot, so this one has to leave its month after all.
+  following(calendars, unadjusted)
 }
 
 fn months_after(pair: Pair, spot: Date, count: Count) -> Settlement {
