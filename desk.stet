@@ -5,7 +5,9 @@ pub module
 import json { Json }
 import time { Date, TimeOfDay }
 import tzdata
-import ./ladder { Calendar, Currency, DailyTime, MonthRoll, Pair, Period, Rollover, Weekday }
+import ./ladder {
+  Calendar, Currency, DailyTime, DayRoll, MonthRoll, Pair, Period, Rollover, Weekday,
+}
 
 // The pairs, by names such as EUR/USD, in the file's order.
 pub data Desk { pairs: Map<Text, Pair> }
@@ -34,6 +36,7 @@ data PairEntry {
   also_open: List<Text> = [],
   month_roll: MonthRoll = :modified_following,
   end_of_month: Bool = true,
+  day_roll: DayRoll = :following,
 }
 
 data RolloverEntry { time: TimeOfDay, zone: Text, next_day: Bool = false }
@@ -142,6 +145,7 @@ fn read_pair(name: Str, entry: PairEntry, markets: Map<Text, Market>) -> Pair {
     also_open: find_calendars(entry.also_open, markets, place),
     month_roll: entry.month_roll,
     end_of_month: entry.end_of_month,
+    day_roll: entry.day_roll,
   }
 }
 
@@ -224,6 +228,7 @@ spec fn follows_entry(pair: Pair, name: Str, entry: PairEntry) -> Bool {
     and entry.delays.get(quote) == pair.quote.delay
     and pair.month_roll == entry.month_roll
     and pair.end_of_month == entry.end_of_month
+    and pair.day_roll == entry.day_roll
 }
 
 spec fn is_among(calendar: Calendar, markets: Map<Text, Market>) -> Bool {

@@ -25,7 +25,8 @@ const small: Str = `
         "rollover": {"time": "07:00", "zone": "NZ", "next_day": true},
         "also_open": ["USD"],
         "month_roll": "following",
-        "end_of_month": false
+        "end_of_month": false,
+        "day_roll": "modified_following"
       }
     }
   }
@@ -45,6 +46,7 @@ test "every setting reaches the pair" {
   expect pair.quote.cutoff.on(today) == moment("2027-01-07T13:00:00+03:00")
   expect pair.rollover.at.on(today) == moment("2027-01-07T07:00:00+13:00")
   expect pair.rollover.next_day and pair.month_roll == :following and not pair.end_of_month
+  expect pair.day_roll == :modified_following
 }
 
 // What's wrong with the file once `right` has been changed to `wrong`.
@@ -148,7 +150,8 @@ fn file_for(pair: Pair) -> Text {
       "rollover": \{{clock_fields(pair.rollover.at)}, "next_day": {pair.rollover.next_day}},
       "also_open": [{others}],
       "month_roll": "{pair.month_roll.name}",
-      "end_of_month": {pair.end_of_month}
+      "end_of_month": {pair.end_of_month},
+      "day_roll": "{pair.day_roll.name}"
     }}}
     """
 }
@@ -165,5 +168,6 @@ test "settings that are left out take the defaults in README.md" {
   desk = parse(small[..start] + "}}}}")
   pair = desk.pairs.get("NZD/SAR") else panic("the desk has it")
   expect pair.month_roll == :modified_following and pair.end_of_month
+  expect pair.day_roll == :following
   expect pair.also_open.is_empty() and not pair.rollover.next_day
 }

@@ -3,11 +3,13 @@ import server/scenarios { CommandResult, run_command }
 
 const example: Str = embed "../../examples/desk.json"
 
-fn with_tool(scene: fn()) {
+fn with_tool(scene: fn()) { with_desk(example, scene) }
+
+fn with_desk(contents: Str, scene: fn()) {
   scenarios.run(
     main,
     autostart: false,
-    files: [("desk", example), ("bad", `{"calendars": {}}`)],
+    files: [("desk", contents), ("bad", `{"calendars": {}}`)],
     scene,
   )
 }
@@ -85,6 +87,31 @@ test "a malformed term exits with 2, and prints no table" with scenarios {
     for word in ["2027-02-30", "2027-6-16", "2027-13", "IMM", "IMM0"] {
       ended = run_command("desk EUR/USD 1W {word} --at 2027-03-25T14:20:00Z")
       expect ended.exit_code == 2 and ended.stdout == ""
+    }
+  })
+}
+
+// The example desk, with this JSON as EUR/USD's day_roll.
+fn example_with_day_roll(value: Str) -> Text {
+  example.replace(`"EUR/USD": {`, `"EUR/USD": {"day_roll": ` + "{value},")
+}
+
+test "a term that would turn back in a partly covered month isn't an error" with scenarios {
+  with_desk(
+    example_with_day_roll(`"modified_following"`).replace("2028-12-31", "2028-12-30"),
+    () => {
+      ended = run_command("desk EUR/USD 15D --at 2028-12-13T12:00:00Z")
+      expect ended.exit_code == 0
+      expect ended.stdout.ends_with("\nNo 15D: the EUR calendar doesn't cover 2028-12-31\n")
+    },
+  )
+}
+
+test "any other day_roll is a mistake, whichever pair is asked for" with scenarios {
+  with_desk(example_with_day_roll(each(`"preceding"`, "true")), () => {
+    for name in ["EUR/USD", "GBP/USD"] {
+      expect run_command("desk {name} --at 2027-05-13T12:00:00Z")
+        == refusal(2, "desk: pairs.EUR/USD.day_roll: must be following or modified_following")
     }
   })
 }
