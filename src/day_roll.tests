@@ -96,6 +96,16 @@ test "a term that would turn back onto spot rolls forward instead" {
   expect built == ask(example_pair("EUR/USD"), "SN 2D 3D", "2027-05-26T12:00:00Z")
 }
 
+test "a term shows the holidays that left it no day to turn back to" {
+  expect body(ask(with_feast("2027-05-28", "2027-05-28"), "2D", "2027-05-25T12:00:00Z")) == """
+    TERM  SETTLES         DAYS  STEP  ODD  CUTOFF     MOVED BY
+    SPOT  Thu 2027-05-27     0     0       EUR 2d 2h
+    2D    Tue 2027-06-01     5     5   +3  EUR 7d 2h  weekend; USD Feast (28 May); USD Memorial Day (31 May)
+
+    Days from first to last: 5
+    """
+}
+
 test "a term may turn back as far as the day after spot" {
   expect dates(ask(modified(), "4D", "2027-05-25T12:00:00Z"))
     == ["SPOT 2027-05-27", "4D 2027-05-28"]

@@ -36,7 +36,9 @@ pub fn draw(seed: Int) -> Deal {
 
   terms = random_terms(edit rng)
   now = random_moment(pair, near, edit rng)
-  Deal { terms: terms + random_broken_dates(pair, near, edit rng), now, pair }
+  broken_dates = random_broken_dates(pair, near, edit rng)
+  pair.day_roll = pick(Roll.all, edit rng)
+  Deal { terms: terms + broken_dates + [:days(2 + rng.below(6))], now, pair }
 }
 
 fn pick<T: Copy>(choices: [T], edit rng: Rng) -> T { choices[rng.below(choices.size)] }

@@ -112,12 +112,25 @@ fn Model.follows_month_end(self, term: Term) -> Bool {
   term is :months(_) and @pair.end_of_month and last_in_month(@good, @spot) == @spot
 }
 
-fn Model.turns_back(self, term: Term) -> Bool {
-  if term is :month_end(_) { return true }
+// Whether the term is under modified following, and its next open day is in a later month.
+fn Model.tries_to_stay(self, term: Term) -> Bool {
   end = @plain_end(term)
   would_leave = first_from(@good, end).year_month() != end.year_month()
-  @follows_month_end(term)
-    or term is :months(_) and @pair.month_roll == :modified_following and would_leave
+  would_leave and match term {
+    :days(_) | :weeks(_) => @pair.day_roll == :modified_following
+    :months(_) => @pair.month_roll == :modified_following
+    else => false
+  }
+}
+
+fn Model.is_stopped_by_spot(self, term: Term) -> Bool {
+  @tries_to_stay(term) and last_in_month(@good, @plain_end(term)) == @spot
+}
+
+fn Model.turns_back(self, term: Term) -> Bool {
+  term is :month_end(_)
+    or @follows_month_end(term)
+    or (@tries_to_stay(term) and not @is_stopped_by_spot(term))
 }
 
 fn Model.date(self, term: Term) -> Date? {
@@ -448,6 +461,8 @@ fn Model.holidays(self, term: Term, date: Date) -> List<Text> {
     rest_of_month(@spot) + rest_of_month(date)
   } else if @turns_back(term) {
     rest_of_month(date)
+  } else if @is_stopped_by_spot(term) {
+    @spot.through(date)
   } else {
     @plain_end(term).through(date)
   }
@@ -470,6 +485,28 @@ test "requiring a calendar that's required already changes nothing" {
     pair = Pair { ..deal.pair, also_open: deal.pair.also_open + [again] }
     expect ladder.build(pair, deal.terms, deal.now) == built
   }
+}
+
+// This doesn't rely on the model.
+test "day_roll changes only terms in days and weeks that would have left their month" {
+  deal = deals.draw(each(0..deals.count))
+  plain = ladder.build(
+    Pair { ..deal.pair, day_roll: :following },
+    deal.terms,
+    deal.now,
+  ) catch :not_covered(_, _) {
+    return
+  }
+
+  modified = ladder.build(Pair { ..deal.pair, day_roll: :modified_following }, deal.terms, deal.now)
+  for row in plain.rows {
+    has_left = row.settlement.date.year_month() != row.settlement.unadjusted.year_month()
+    if row.term is :days(_) | :weeks(_) and has_left { continue }
+    expect modified.rows.first_where(each => each.term == row.term)?.settlement == row.settlement
+  }
+
+  expect modified.omitted.filter(each => each.term is not :days(_) | :weeks(_))
+    == plain.omitted.filter(each => each.term is not :days(_) | :weeks(_))
 }
 
 fn reopen(edit calendar: Calendar, date: Date) {
@@ -522,6 +559,18 @@ fn edges_met(deal: Deal) -> List<Text> {
   for row in built.rows {
     if not is_covered(pair, after(row.settlement.date, 1)) { met.push("the last day covered") }
     if row.term is :months(_) and row.settlement.month_rule is some(rule) { met.push(rule.label) }
+    if row.term is :days(_) | :weeks(_) and row.settlement.odd_days() < 0 {
+      met.push("day_roll turns back")
+    }
+
+    if model.is_stopped_by_spot(row.term) {
+      between = model.spot.through(after(row.settlement.unadjusted, -1))
+      is_by_holiday = model.weekdays(between).size > 1
+      met.push(
+        if is_by_holiday { "day_roll meets spot past a holiday" } else { "day_roll meets spot" }
+      )
+    }
+
     if row.term is :imm(_) and row.settlement.odd_days() > 0 { met.push("an IMM date rolls") }
     if row.later_warning is not none { met.push("only the later cutoff warns") }
     if row.placement is some(:on(_)) { met.push("a date is on a standard term") }
@@ -543,9 +592,10 @@ fn edges_met(deal: Deal) -> List<Text> {
       if samples.holidays_in(closed.closures).size > 1 { met.push("two holidays close a day") }
     }
 
-    if omission.reason is :month_closed(_) { met.push("a month is closed") }
+    month = if omission.term is :days(_) | :weeks(_) { "day_roll's month" } else { "a month" }
+    if omission.reason is :month_closed(_) { met.push("{month} is closed") }
     if model.turns_back(omission.term) and is_covered(pair, model.plain_end(omission.term)) {
-      if omission.reason is :not_covered(_, _) { met.push("a month is partly covered") }
+      if omission.reason is :not_covered(_, _) { met.push("{month} is partly covered") }
     }
   }
 
@@ -563,6 +613,11 @@ test "the deals meet every edge" {
     "a month is partly covered",
     "a year is passed over",
     "an IMM date rolls",
+    "day_roll meets spot",
+    "day_roll meets spot past a holiday",
+    "day_roll turns back",
+    "day_roll's month is closed",
+    "day_roll's month is partly covered",
     "just before a rollover",
     "kept in month",
     "month end",

@@ -365,8 +365,12 @@ fn days_after(pair: Pair, spot: Date, days: Int) -> Settlement {
   in_month = settlement.modified_following(calendars, unadjusted)
   if in_month.date > spot { return in_month }
 
-  // A forward can't settle on spot, so this one has to leave its month after all.
-  following(calendars, unadjusted)
+  // A forward can't settle on spot, so this one has to leave its month after all. Any holidays that
+  // left it no day to turn back to have moved it too.
+  next = following(calendars, unadjusted)
+  after_spot = closures(calendars, spot, unadjusted)
+    .filter(closure => closure.date < unadjusted and closure.holiday is not none)
+  Settlement { ..next, moved_by: after_spot + next.moved_by }
 }
 
 fn months_after(pair: Pair, spot: Date, count: Count) -> Settlement {
