@@ -2,6 +2,7 @@
 import time { Date }
 import ./calendar {
   Calendar, Closure, Period, accounts_for, all_know, all_open, closures, is_first_open, is_real,
+  is_weekend_day_in,
 }
 import ./dates { NoDate, month_number }
 
@@ -42,6 +43,22 @@ pub spec fn Settlement.is_explained(self, calendars: [Calendar], spot: Date?) ->
     }
 }
 
+// Whether `moved_by` has the holidays between spot and the plain date, every closure from then to
+// the date, and nothing else.
+pub spec fn Settlement.is_explained_since(self, calendars: [Calendar], spot: Date) -> Bool {
+  opaque
+  (every closure in @moved_by {
+    is_real(closure, calendars)
+      and spot < closure.date < @date
+      and (closure.date >= @unadjusted or closure.holiday is not none)
+  })
+    and every day: Date {
+      if spot < day < @date and (day >= @unadjusted or not is_weekend_day_in(calendars, day)) {
+        accounts_for(@moved_by, calendars, day)
+      }
+    }
+}
+
 // The "following" convention, which moves a closed day forward to the next open one.
 pub fn following(calendars: [Calendar], unadjusted: Date) -> Settlement {
   claim if succeeds { is_first_open(calendars, unadjusted, result.date) }
@@ -62,6 +79,29 @@ pub fn following(calendars: [Calendar], unadjusted: Date) -> Settlement {
 
   date = calendar.first_open_from(calendars, unadjusted)
   Settlement { date, unadjusted, moved_by: closures(calendars, unadjusted, date) }
+}
+
+// As `following`, for a term that has no open day after spot to turn back to. The holidays that
+// closed those days have moved it too.
+pub fn forced_forward(calendars: [Calendar], spot: Date, unadjusted: Date) -> Settlement {
+  proved require all_open(calendars, spot), spot < unadjusted
+  claim if succeeds { is_first_open(calendars, unadjusted, result.date) }
+  claim if succeeds {
+    result.unadjusted == unadjusted and result.month_rule is none
+  }
+
+  claim if succeeds { result.is_explained_since(calendars, spot) }
+  claim never fails :before_trade_date | :closed(_)
+  claim if fails and all_know(calendars, unadjusted) {
+    every day: Date {
+      if day >= unadjusted { not all_open(calendars, day) }
+    }
+  }
+
+  date = calendar.first_open_from(calendars, unadjusted)
+  moved_by = closures(calendars, spot, date)
+    .filter(closure => closure.date >= unadjusted or closure.holiday is not none)
+  Settlement { date, unadjusted, moved_by }
 }
 
 // Whether `date` is the last day in the month of `target` that's open in all the calendars.

@@ -121,8 +121,8 @@ pub spec fn Term.allows(self, pair: Pair, trade_date: Date, spot: Date, date: Da
     :today => date == trade_date
     :tomorrow => is_first_open_after(pair, trade_date, 1, date)
     :spot => date == spot
-    :days(count) => is_first_open_after(pair, spot, count, date)
-    :weeks(count) => is_first_open_after(pair, spot, 7 * count, date)
+    :days(count) => is_days_after(pair, spot, count, date)
+    :weeks(count) => is_days_after(pair, spot, 7 * count, date)
     :months(count) => is_months_after(pair, spot, count, date)
     :value_date(named) => date == named and date >= trade_date
     :month_end(month) => date.year_month() == month
@@ -167,6 +167,22 @@ pub spec fn Term.is_refused_for(self, reason: NoDate, pair: Pair, trade_date: Da
   }
 
   reason is not :before_trade_date | :closed(_)
+}
+
+// Whether a term that runs for `days` from spot moves to `date`. Under modified following, it only
+// leaves its month if it would otherwise turn back onto spot.
+pub spec fn is_days_after(pair: Pair, spot: Date, days: Int, date: Date) -> Bool {
+  opaque
+  if pair.day_roll == :following { return is_first_open_after(pair, spot, days, date) }
+
+  target = spot.plus_days(days) else return false
+  if month_number(target) == month_number(spot) and is_month_end(pair, spot) {
+    return is_first_open_after(pair, target, 0, date)
+  }
+
+  ends_month = is_month_end(pair, date) and pair.covers(target.year_month().last_day())
+  month_number(date) == month_number(target)
+    and (is_first_open_after(pair, target, 0, date) or (spot < date < target and ends_month))
 }
 
 pub spec fn is_months_after(pair: Pair, spot: Date, count: Count, date: Date) -> Bool {
@@ -223,8 +239,20 @@ pub spec fn Term.is_explained_by(
     return found.month_rule == :month_end and found.is_explained(pair.required(), none)
   }
 
+  if self is :days(_) | :weeks(_) { return explains_days(found, pair, spot) }
+
   names_month_rule(found, self is :months(_) and must_end_month(pair, spot))
     and shows_closures(found, pair, spot)
+}
+
+pub spec fn explains_days(found: Settlement, pair: Pair, spot: Date) -> Bool {
+  opaque
+  if not names_month_rule(found, false) { return false }
+  if pair.day_roll == :following or month_number(found.date) == month_number(found.unadjusted) {
+    return found.is_explained(pair.required(), none)
+  }
+
+  found.is_explained_since(pair.required(), spot)
 }
 
 // The closures that made spot the end of its month may be left out, but only if `month_roll` gives
@@ -252,6 +280,29 @@ pub spec fn names_month_rule(found: Settlement, is_end_to_end: Bool) -> Bool {
 pub proof fn has_one_date(term: Term, pair: Pair, trade_date: Date, spot: Date, a: Date, b: Date) {
   require term.allows(pair, trade_date, spot, a), term.allows(pair, trade_date, spot, b)
   claim a == b
+}
+
+// Whatever `day_roll` says, a term in days or weeks takes the first open day from its plain date if
+// that's in the same month. Unless the pair asks for modified following, it does so in any month.
+pub proof fn rolls_forward(
+  term: Term,
+  pair: Pair,
+  trade_date: Date,
+  spot: Date,
+  plain: Date,
+  date: Date,
+) {
+  require term is :days(_) | :weeks(_), term.plainly_ends(trade_date, spot, plain)
+  require pair.is_open(date), is_first_open_after(pair, plain, 0, date)
+  require date.year_month() == plain.year_month() or pair.day_roll != :modified_following
+  claim term.allows(pair, trade_date, spot, date)
+}
+
+// No other kind of term depends on `day_roll`.
+pub proof fn ignores_day_roll(term: Term, pair: Pair, trade_date: Date, spot: Date, date: Date) {
+  require term is not :days(_) | :weeks(_)
+  claim term.allows(pair, trade_date, spot, date)
+    == term.allows(Pair { ..pair, day_roll: :following }, trade_date, spot, date)
 }
 
 // From the previous day that's offered to the next, a trader can ask for and get just those two.
@@ -358,6 +409,20 @@ fn at_end_of(pair: Pair, trade_date: Date, month: YearMonth) -> Settlement {
 }
 
 fn days_after(pair: Pair, spot: Date, days: Int) -> Settlement {
+  proved require pair.is_open(spot), days > 0
+  claim if succeeds {
+    pair.is_open(result.date) and is_days_after(pair, spot, days, result.date)
+  }
+
+  claim if succeeds { time.days_between(spot, result.unadjusted) == days }
+  claim if succeeds { explains_days(result, pair, spot) }
+  claim never fails :before_trade_date | :closed(_)
+  claim if fails {
+    every day: Date {
+      not (pair.is_open(day) and is_days_after(pair, spot, days, day))
+    }
+  }
+
   calendars = pair.calendars()
   unadjusted = add_days(spot, days)
   if pair.day_roll == :following { return following(calendars, unadjusted) }
@@ -365,12 +430,8 @@ fn days_after(pair: Pair, spot: Date, days: Int) -> Settlement {
   in_month = settlement.modified_following(calendars, unadjusted)
   if in_month.date > spot { return in_month }
 
-  // A forward can't settle on spot, so this one has to leave its month after all. Any holidays that
-  // left it no day to turn back to have moved it too.
-  next = following(calendars, unadjusted)
-  after_spot = closures(calendars, spot, unadjusted)
-    .filter(closure => closure.date < unadjusted and closure.holiday is not none)
-  Settlement { ..next, moved_by: after_spot + next.moved_by }
+  // A forward can't settle on spot, so this one has to leave its month after all.
+  settlement.forced_forward(calendars, spot, unadjusted)
 }
 
 fn months_after(pair: Pair, spot: Date, count: Count) -> Settlement {
