@@ -39,6 +39,21 @@ awk '
 ' out > totals
 echo "11001 0 11000 11000" | diff - totals
 
+# With day_roll, each of those terms settles in the month of its plain date, which is ODD days away.
+sed 's|"C1/C2": {|&"day_roll": "modified_following", |' desk.json > modified.json
+"$PROGRAM" modified.json C1/C2 $(seq -f '%gD' 11000) --at 2027-01-07T12:00:00Z > out
+
+awk '
+  $3 ~ /^[0-9]+-[0-9]+-[0-9]+$/ && NR > 5 {
+    rows++
+    if ($2 ~ /Sat|Sun/ || $3 ~ /-0[23]$/) closed++
+    if (substr($3, 9) - $6 < 1) left++
+    if (($6 ~ /^-/) != ($0 ~ /kept in month/)) mislabeled++
+  }
+  END { print rows, closed + 0, left + 0, mislabeled + 0 }
+' out > totals
+echo "11001 0 0 0" | diff - totals
+
 # Every day, month and IMM date of the 90 years from 2028 is either placed or closed.
 awk 'BEGIN {
   split("31 28 31 30 31 30 31 31 30 31 30 31", days)
