@@ -32,7 +32,6 @@
 - Time left is rounded down when it's printed.
 - Calendars in `also_open` apply to every term, including TOD and TOM, but their cutoffs don't count. Naming one of the pair's own currencies there changes nothing.
 - TOM and IMM dates always roll forward, even into the next month.
-- A term that leaves its month because `day_roll` could only turn it back onto spot also shows the holidays between spot and its plain date, since it would have stayed if one of those days were open.
 - If the target month is too short for spot's day, the term ends on that month's last day, which isn't counted as odd.
 - `end_of_month` applies under either `month_roll`.
 - For spot, ODD is measured from the trade date plus the longer delay, in plain days.

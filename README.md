@@ -85,12 +85,17 @@ Each entry in `pairs` is named for two calendars, as in `EUR/USD`, and has:
 | `also_open` | Any other calendars that have to be open, such as `["USD"]` for a cross |
 | `month_roll` | A term in months that ends on a closed day takes the next open one. With `modified_following`, the default, it takes the previous one instead of leaving its month. With `following` it may leave |
 | `end_of_month` | If spot is its month's last open day, so is each term in months. It's `true` if left out |
+| `day_roll` | A term in days or weeks that ends on a closed day takes the next open one. With `following`, the default, it may leave the month of its plain date. With `modified_following` it takes the previous open day instead, unless that's spot. It's independent of `month_roll` and `end_of_month`, and moves no other kind of term |
+
+A term that turns back has a negative ODD, and MOVED BY says `kept in month` and what closed the later days. It has no date if that month isn't covered to its end, or has no open day.
+
+No forward settles on spot. So if spot is its month's last open day, a term in days or weeks that ends in that month rolls into the next, whatever `day_roll` says. Under `modified_following` its row also shows any holidays between spot and its plain date.
 
 ## The library
 
 Add it to a Stet project with `stet add FOLDER fx/ladder`, and import `fx/ladder`, `fx/ladder/desk` or `fx/ladder/report`.
 
-`ladder.build(pair, terms, now)` in [ladder.stet](ladder.stet) returns the table as data, and `report.text` lays it out. Get a pair from `desk.parse`, as [examples/three_months.stet](examples/three_months.stet) does, or build a [`Pair`](src/pair.stet) yourself, as [examples/by_hand.stet](examples/by_hand.stet) does. A row's `cutoff` is the earlier of its two, and `later_warning` has the other whenever CUTOFF shows both. The library reads no file or clock.
+`ladder.build(pair, terms, now)` in [ladder.stet](ladder.stet) returns the table as data, and `report.text` lays it out. Get a pair from `desk.parse`, as [examples/three_months.stet](examples/three_months.stet) does, or build a [`Pair`](src/pair.stet) yourself, as [examples/by_hand.stet](examples/by_hand.stet) does. Its `month_roll`, `end_of_month` and `day_roll` have the same defaults as in the file. A row's `cutoff` is the earlier of its two, and `later_warning` has the other whenever CUTOFF shows both. The library reads no file or clock.
 
 The broken dates are the terms `:value_date(date)`, `:month_end(month)` and `:imm(count)`. Their rows have a [`placement`](src/placement.stet), with the neighboring terms, their dates and both counts. A closed day's reason is `:closed`, whose [`ClosedDay`](src/closed_day.stet) has the closures and the days to offer. [examples/broken_dates.stet](examples/broken_dates.stet) reads both.
 
@@ -104,21 +109,22 @@ Of `ladder.build`, for any pair, terms and time:
 - The trade date is the first day that hasn't rolled over and isn't the weekend for both currencies. `rolls_at` is its rollover, and is still to come.
 - Spot is always a row. Each term that's asked for appears once, and is only listed as having no date if the rules give it none.
 - Each date is a weekend or a holiday in none of the required calendars, and they cover every day from the trade date to it.
-- Spot is the earliest open day that gives each currency its delay. `TOM`, and terms in days or weeks, are the first open day once the term has run.
+- Spot is the earliest open day that gives each currency its delay. `TOM` is the first open day after the trade date.
+- A term in days or weeks is on the first open day once it has run, if `day_roll` is `following`, or that day is in the month of its plain date, or turning back would put it on spot. Otherwise it's on that month's last open day, and only if the calendars cover the month to its end. No other kind of term's date depends on `day_roll`.
 - A term in months is on the one day that `month_roll` and `end_of_month` give it, and so in its target month when they demand it. It only turns back from the end of a month that the calendars cover.
 - A value date settles on that very day or not at all. A month settles on its last open day or not at all, and only if it's covered to its end. An IMM date is the first open day from the right third Wednesday after spot.
 - A term is said to be before the trade date just when it's an earlier date or month, or the trade date's own month, covered to its end, with no open day left. Otherwise a value date or `TOD` with no date is said to be closed just when it's covered. That reason has the day's weekends, or if there are none all its holidays, and nothing else. Each day that it offers can be asked for and got, and none on its side is nearer. If it offers none, there's none.
 - Each broken date's row, and no other, is placed by the nearest standard terms, on the dates that they get when they're asked for. Its counts are the true distances, and a shared date is named by the right term.
 - No date is before the trade date, and every forward is after spot.
 - The rows are in order of date, the day counts are the true distances, and the steps add up exactly to the days from the first row to the last. The odd days are measured from the plain calendar's date.
-- Each row but spot's has the month rule that applied, and every weekend and holiday on the days that it was moved past, apart from a holiday on any of the calendars' weekends. Under `end_of_month` it has those that made spot the end of its month too, unless `month_roll` alone gives the same date. It has no others. Each one on spot's row is real, and lengthened a currency's delay, closed a day that could have been spot, or is a weekend between the plain calendar's date and spot.
+- Each row but spot's has the month rule that applied, and every weekend and holiday on the days that it was moved past, apart from a holiday on any of the calendars' weekends. Under `end_of_month` it has those that made spot the end of its month too, unless `month_roll` alone gives the same date. A term that leaves its month in spite of `day_roll` has the holidays since spot too. It has no others. Each one on spot's row is real, and lengthened a currency's delay, closed a day that could have been spot, or is a weekend between the plain calendar's date and spot.
 - The time left in each row, and for same-day payment, runs to the earlier of the two cutoffs, and there's none once either has come. Each cutoff names its own currency, and is `SOON` just when that currency's warning has begun.
 - While there's time to pay for a row's date, the row has a cutoff that's `SOON` if either currency's warning has begun, and never otherwise. It has the later cutoff only if that's `SOON` and the earlier is neither `SOON` nor `MISSED`.
 - A rollover or a cutoff is the first moment at which its zone's clocks show that time on that date, if they ever do. This leaves out the years 0 and 9999, and takes the tz database as given.
 
 Of `desk.parse` and `report.text`:
 - Neither panics.
-- If a file is accepted, each pair requires just the calendars that the file names, with their coverage, weekends and holidays, and has the file's delays and month rules. This starts from what Stet's JSON reader returns.
+- If a file is accepted, each pair requires just the calendars that the file names, with their coverage, weekends and holidays, and has the file's delays, month rules and `day_roll`. This starts from what Stet's JSON reader returns.
 - The table has a line of cells for each row, and those for SETTLES, DAYS, STEP, ODD and CUTOFF spell that row's values, apart from the name of the weekday. CUTOFF begins with the earlier cutoff. The same-day verdict gives the time until the first cutoff, or says that it's too late or that banks are closed. This stops before the cells are lined up and put on the page.
 
 ### Only tested
