@@ -104,33 +104,49 @@ Time zones come from a copy of the tz database that's built in, so rebuild with 
 ## What's proved and what's tested
 
 ### Proved
-Of `ladder.build`, for any pair, terms and time:
-- It always ends, and never panics. It refuses a time outside the years 0 to 9999 in UTC, and gives that reason. Otherwise it only fails if the calendars don't cover the trade date or have no day that could be spot, or if the trade date would end after the year 9999.
+The first four lists are about `ladder.build`, for any pair, terms and time. A term's *plain date* is where it would end if banks never closed. The proofs take the tz database as given.
+
+The ladder:
+- Building it always ends, and never panics.
+- A time outside the years 0 to 9999 in UTC is refused, with that reason. Otherwise there's a ladder unless the calendars don't cover the trade date, they have no day that could be spot, or the trade date would end after the year 9999.
 - The trade date is the first day that hasn't rolled over and isn't the weekend for both currencies. `rolls_at` is its rollover, and is still to come.
 - Spot is always a row. Each term that's asked for appears once, and is only listed as having no date if the rules give it none.
-- Each date is a weekend or a holiday in none of the required calendars, and they cover every day from the trade date to it.
+- The rows are in order of date, the day counts are the true distances, and the steps add up exactly to the days from the first row to the last. The odd days are measured from the plain date.
+
+The dates:
+- Each date is open in all the required calendars, and they cover every day from the trade date to it.
+- No date is before the trade date. IMM dates, and terms in days, weeks or months, are after spot.
 - Spot is the earliest open day that gives each currency its delay. `TOM` is the first open day after the trade date.
-- A term in days or weeks is on the first open day once it has run, if `day_roll` is `following`, or that day is in the month of its plain date, or turning back would put it on spot. Otherwise it's on that month's last open day, and only if the calendars cover the month to its end. No other kind of term's date depends on `day_roll`.
-- A term in months is on the one day that `month_roll` and `end_of_month` give it, and so in its target month when they demand it. It only turns back from the end of a month that the calendars cover.
-- A value date settles on that very day or not at all. A month settles on its last open day or not at all, and only if it's covered to its end. An IMM date is the first open day from the right third Wednesday after spot.
-- A term is said to be before the trade date just when it's an earlier date or month, or the trade date's own month, covered to its end, with no open day left. Otherwise a value date or `TOD` with no date is said to be closed just when it's covered. That reason has the day's weekends, or if there are none all its holidays, and nothing else. Each day that it offers can be asked for and got, and none on its side is nearer. If it offers none, there's none.
+- A term in days or weeks is on the first open day from its plain date. The one exception is when `day_roll` is `modified_following` and that day is in a later month. Then the term takes the last open day of its plain date's month, unless that's spot. No other kind of term's date depends on `day_roll`.
+- A term in months is on the one day that `month_roll` and `end_of_month` give it, and so in its target month when they demand it.
+- A value date settles on that very day or not at all. A month settles on its last open day or not at all. An IMM date is the first open day from the right third Wednesday after spot.
+- A rule only sends a term to its month's last open day if the calendars cover that month to its end.
 - Each broken date's row, and no other, is placed by the nearest standard terms, on the dates that they get when they're asked for. Its counts are the true distances, and a shared date is named by the right term.
-- No date is before the trade date, and every forward is after spot.
-- The rows are in order of date, the day counts are the true distances, and the steps add up exactly to the days from the first row to the last. The odd days are measured from the plain calendar's date.
-- Each row but spot's has the month rule that applied, and every weekend and holiday on the days that it was moved past, apart from a holiday on any of the calendars' weekends. Under `end_of_month` it has those that made spot the end of its month too, unless `month_roll` alone gives the same date. A term that leaves its month in spite of `day_roll` has the holidays since spot too. It has no others. Each one on spot's row is real, and lengthened a currency's delay, closed a day that could have been spot, or is a weekend between the plain calendar's date and spot.
-- The time left in each row, and for same-day payment, runs to the earlier of the two cutoffs, and there's none once either has come. Each cutoff names its own currency, and is `SOON` just when that currency's warning has begun.
+
+The reasons:
+- Every holiday and weekend in a row is real. A holiday on any of the calendars' weekends counts as the weekend.
+- Unless it's spot's or has a month rule, a row has just the closed days from its plain date to its date. If it left its month in spite of `day_roll`, it has the holidays since spot too.
+- A row has a month rule, `kept in month` or `month end`, just when that rule applied. It then has the closed days after its date in that month, and none from earlier in that month, even if it passed them.
+- Under `end_of_month` a row also has the closed days that made spot the end of its month. If `month_roll` alone gives the same date, it may have them or not.
+- Each closed day on spot's row lengthened a currency's delay, could otherwise have been spot, or is a weekend between spot's plain date and spot. That none is missing is only tested.
+- A term is said to be before the trade date just when it's an earlier date or month, or it's the trade date's own month and is known to have no open day left.
+- Any other value date or `TOD` with no date is said to be closed just when the calendars cover it. The reason has just that day's weekends, or if there are none, just its holidays.
+- The days offered instead are the nearest open ones on each side, from the trade date on. If a side has no offer, it has no such day. An offered day's cutoff may have passed.
+
+The cutoffs:
+- The time left in each row, and for same-day payment, runs to the earlier of the two cutoffs, and there's none once either has come. Each cutoff names its own currency, and is `SOON` from the start of that currency's warning until it's missed.
 - While there's time to pay for a row's date, the row has a cutoff that's `SOON` if either currency's warning has begun, and never otherwise. It has the later cutoff only if that's `SOON` and the earlier is neither `SOON` nor `MISSED`.
-- A rollover or a cutoff is the first moment at which its zone's clocks show that time on that date, if they ever do. This leaves out the years 0 and 9999, and takes the tz database as given.
+- A rollover or a cutoff is the first moment at which its zone's clocks show that time on that date. This leaves out a time that the clocks skip, and the years 0 and 9999.
 
 Of `desk.parse` and `report.text`:
 - Neither panics.
-- If a file is accepted, each pair requires just the calendars that the file names, with their coverage, weekends and holidays, and has the file's delays, month rules and `day_roll`. This starts from what Stet's JSON reader returns.
-- The table has a line of cells for each row, and those for SETTLES, DAYS, STEP, ODD and CUTOFF spell that row's values, apart from the name of the weekday. CUTOFF begins with the earlier cutoff. The same-day verdict gives the time until the first cutoff, or says that it's too late or that banks are closed. This stops before the cells are lined up and put on the page.
+- If a file is accepted, each pair requires just the calendars that the file names, with their coverage, weekends and holidays, and has the file's delays, month rules and `day_roll`. This starts from what Stet's JSON reader returns. That it has the file's rollover, cutoffs and warnings is only tested.
+- Each row's cells for SETTLES, DAYS, STEP, ODD and CUTOFF spell that row's values, with the earlier cutoff first. The same-day verdict gives the time until the first cutoff, or says that it's too late or that banks are closed. The rest of the printing is only tested, including TERM, MOVED BY, the names of weekdays and putting the cells on the page.
 
 ### Only tested
 On a thousand random deals, which reach the ends of the calendars, changes of the clocks, and the stroke of a rollover or a cutoff. These are compared with a plain model, which checks most of the above again:
 - That spot's row has all the holidays that it should, and only those of the currency that was ready last. That no holiday is shown twice, even if its calendar is required twice, and that those shown are enough to put each date where it is.
-- That each holiday shown moves its row's date, alone or with some of the others. Every choice among them is tried, on rows with up to eight.
+- That each holiday shown would move its row's date, alone or with some of the others, if the calendars had no holidays but those. Every choice among them is tried, on rows with up to eight.
 - A rollover or a cutoff at a time that the clocks skip.
 - The other reasons for a term with no date: a day that isn't covered or a month with no open day. That a closed day's holidays are named once each and in order, and the wording of that reason and of each place.
 - The printed page, which is read back and compared with the ladder: its heading, every cell under its own column, the span, the places, and the terms with no date. Each line's `SOON` is also compared with the pair's own warnings.
