@@ -115,3 +115,39 @@ test "any other day_roll is a mistake, whichever pair is asked for" with scenari
     }
   })
 }
+
+test "a cutoff's zone that isn't a place is a mistake, whichever pair is asked for" with scenarios {
+  name = each("EST", "GMT", "CET", "Etc/GMT+1")
+  advice = "Name a place, such as America/New_York"
+  with_desk(example.replace("America/Toronto", name), () => {
+    for pair in ["USD/CAD", "EUR/USD"] {
+      expect run_command("desk {pair} --at 2027-05-13T20:00:00Z") == refusal(
+        2,
+        "desk: calendars.CAD.cutoff.zone: {name} may not be the local time that you mean. {advice}",
+      )
+    }
+  })
+}
+
+test "a cutoff's zone may be UTC, or a place's old name" with scenarios {
+  with_desk(example.replace("America/Toronto", each("Canada/Eastern", "UTC", "Etc/UTC")), () => {
+    expect run_command("desk USD/CAD TOD --at 2027-05-13T20:00:00Z").stdout.lines()[2]
+      == "Same-day payment: too late (CAD MISSED, USD 1h 00m SOON)"
+  })
+}
+
+// The example desk, with this JSON as the rollover of its first pair, EUR/USD.
+fn example_with_rollover(value: Str) -> Text {
+  (before, some(rest)) = example.cut_text(
+    `"rollover": {"time": "17:00", "zone": "America/New_York"}`
+  ) else panic("the example has it")
+  "{before}\"rollover\": {value}{rest}"
+}
+
+test "a rollover's zone that isn't a place is a mistake" with scenarios {
+  with_desk(example_with_rollover(`{"time": "17:00", "zone": "EST"}`), () => {
+    ended = run_command("desk EUR/USD --at 2027-05-13T21:30:00Z")
+    expect ended.exit_code == 2 and ended.stdout == ""
+    expect ended.stderr.starts_with("ladder: desk: pairs.EUR/USD.rollover.zone: EST ")
+  })
+}
