@@ -22,7 +22,7 @@ const small: Str = `
     "pairs": {
       "NZD/SAR": {
         "delays": {"SAR": 1, "NZD": 2},
-        "rollover": {"time": "07:00", "zone": "NZ", "next_day": true},
+        "rollover": {"time": "07:00", "zone": "Antarctica/McMurdo", "next_day": true},
         "also_open": ["USD"],
         "month_roll": "following",
         "end_of_month": false,
@@ -62,6 +62,26 @@ test "a mistake in a calendar is named" {
     == "calendars.SAR.weekend: must leave a day to work on"
   expect mistake("Asia/Riyadh", "Riyadh")
     == "calendars.SAR.cutoff.zone: there's no time zone named Riyadh"
+}
+
+// The continents, oceans and countries under which the tz database lists places.
+const regions = "Africa America Antarctica Arctic Asia Atlantic Australia Europe Indian Pacific"
+  + " Brazil Canada Chile Mexico US"
+
+test "each zone in the file may be any place or UTC, and no other name in the tz database" {
+  (place, written) = each(
+    ("calendars.NZD.cutoff.zone", `"Pacific/Auckland"`),
+    ("calendars.SAR.cutoff.zone", `"Asia/Riyadh"`),
+    ("pairs.NZD/SAR.rollover.zone", `"Antarctica/McMurdo"`),
+  )
+  for name in tzdata.names() {
+    found = mistake(written, "\"{name}\"")
+    if name is "UTC" | "Etc/UTC" or regions.words().has(name.cut('/').0) {
+      expect found == "nothing"
+    } else {
+      expect found.starts_with("{place}: {name} ") and found.ends_with("such as America/New_York")
+    }
+  }
 }
 
 test "a mistake in a pair is named" {
