@@ -87,6 +87,8 @@ Each entry in `pairs` is named for two calendars, as in `EUR/USD`, and has:
 | `end_of_month` | If spot is its month's last open day, so is each term in months. It's `true` if left out |
 | `day_roll` | A term in days or weeks that ends on a closed day takes the next open one. With `following`, the default, it may leave the month of its plain date. With `modified_following` it takes the previous open day instead, unless that's spot. It's independent of `month_roll` and `end_of_month`, and moves no other kind of term |
 
+Each `zone` has to be `UTC`, `Etc/UTC` or a place, such as `America/New_York`. A place is a name in the tz database that has a `/` and doesn't begin with `Etc/`. Any other, such as `EST`, `CET` or `Etc/GMT+1`, is a mistake in the file, since it may not be the local time that you mean.
+
 A term that turns back has a negative ODD, and MOVED BY says `kept in month` and what closed the later days. It has no date if that month isn't covered to its end, or has no open day.
 
 No forward settles on spot. So if spot is its month's last open day, a term in days or weeks that ends in that month rolls into the next, whatever `day_roll` says. Under `modified_following` its row also shows any holidays between spot and its plain date.

@@ -174,9 +174,22 @@ fn find_market(name: Str, markets: Map<Text, Market>, place: Str) -> read Market
 }
 
 fn read_daily_time(clock: TimeOfDay, zone_name: Str, place: Str) -> DailyTime {
-  zone = tzdata.load(zone_name)
-    else fail Invalid { place: "{place}.zone", reason: "there's no time zone named {zone_name}" }
+  zone =
+    tzdata.load(zone_name) else fail invalid_zone(place, "there's no time zone named {zone_name}")
+  if not is_place_or_utc(zone_name) {
+    fail invalid_zone(place, "{zone_name} may not be the local time that you mean")
+  }
+
   DailyTime { time: clock, zone }
+}
+
+// The other names are easy to misread: EST has no summer time, and Etc/GMT+1 is behind UTC.
+fn is_place_or_utc(zone_name: Str) -> Bool {
+  zone_name is "UTC" | "Etc/UTC" or (zone_name.has('/') and not zone_name.starts_with("Etc/"))
+}
+
+fn invalid_zone(place: Str, problem: Str) -> Invalid {
+  Invalid { place: "{place}.zone", reason: "{problem}. Name a place, such as America/New_York" }
 }
 
 fn first_repeat<T: Key + Copy>(items: [T]) -> T? {

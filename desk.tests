@@ -61,7 +61,9 @@ test "a mistake in a calendar is named" {
   expect mistake(`"fri"`, `"sun", "mon", "tue", "wed", "thu", "fri"`)
     == "calendars.SAR.weekend: must leave a day to work on"
   expect mistake("Asia/Riyadh", "Riyadh")
-    == "calendars.SAR.cutoff.zone: there's no time zone named Riyadh"
+    == "calendars.SAR.cutoff.zone: there's no time zone named Riyadh."
+      + " Name a place, such as America/New_York"
+  expect mistake("Asia/Riyadh", "Asia/Jeddah").contains("no time zone named Asia/Jeddah.")
 }
 
 // The continents, oceans and countries under which the tz database lists places.
