@@ -151,3 +151,27 @@ test "a rollover's zone that isn't a place is a mistake" with scenarios {
     expect ended.stderr.starts_with("ladder: desk: pairs.EUR/USD.rollover.zone: EST ")
   })
 }
+
+fn example_with_midnight_rollover(next_day: Str) -> Text {
+  example_with_rollover(`{"time": "00:00", "zone": "America/New_York"` + next_day + "}")
+}
+
+test "a rollover at midnight is a mistake without next_day" with scenarios {
+  with_desk(example_with_midnight_rollover(each("", `, "next_day": false`)), () => {
+    for pair in ["EUR/USD", "GBP/USD"] {
+      expect run_command("desk {pair} --at 2027-05-13T12:00:00Z") == refusal(
+        2,
+        `desk: pairs.EUR/USD.rollover: 00:00 is the start of the day. For its end, add "next_day": true`,
+      )
+    }
+  })
+}
+
+test "with next_day, a rollover at midnight is the end of the day" with scenarios {
+  with_desk(example_with_midnight_rollover(`, "next_day": true`), () => {
+    ended = run_command("desk EUR/USD SPOT --at 2027-05-13T12:00:00Z")
+    lines = ended.stdout.lines()
+    expect lines[1] == "Trade date Thu 2027-05-13, rolls in 16h 00m"
+    expect lines[5].starts_with("SPOT  Mon 2027-05-17 ")
+  })
+}
