@@ -1,5 +1,5 @@
 import ./src/deals
-import ./src/samples { day, moment }
+import ./src/samples { daily, day, moment }
 import ./src/calendar
 
 const small: Str = `
@@ -183,6 +183,28 @@ test "a random pair is read back from a file with nothing lost" (seed: u32) {
   desk = parse(file_for(written))
   expect desk.pairs.values().map(file_for) == [file_for(written)]
   expect desk.pairs.keys() == [written.name()]
+}
+
+// The pair is built by hand first, where any rollover is allowed.
+test "a file's rollover is accepted just if some deal gets its own local day as its trade date" {
+  zone_name = each("America/New_York", "Pacific/Kiritimati", "UTC")
+  at = daily(
+    each("00:00", "00:00:00.001", "00:00:01", "00:01", "01:00", "12:00", "23:59"),
+    zone_name,
+  )
+  pair = Pair { ..samples.eur_usd(), rollover: Rollover { at, next_day: each(false, true) } }
+  thursday = day("2027-05-13")
+  deals_at = [0s, 24h - 1us].map(later => at.zone.start_of_day(thursday) + later)
+  if deals_at.any(now => ladder.build(pair, [], now).trade_date == thursday) {
+    expect parse(file_for(pair)).pairs.values().map(file_for) == [file_for(pair)]
+  } else {
+    expect parse(file_for(pair)) fails Invalid { place: "pairs.EUR/USD.rollover", .. }
+  }
+}
+
+test "a cutoff at midnight is the start of its day" {
+  pair = parse(small.replace("13:00", "00:00")).pairs.get("NZD/SAR") else panic("the desk has it")
+  expect pair.quote.cutoff.on(day("2027-01-07")) == moment("2027-01-07T00:00:00+03:00")
 }
 
 test "settings that are left out take the defaults in README.md" {
