@@ -89,6 +89,8 @@ Each entry in `pairs` is named for two calendars, as in `EUR/USD`, and has:
 
 Each `zone` has to be `UTC`, `Etc/UTC` or a place, such as `America/New_York`. A place is a name in the tz database that has a `/` and doesn't begin with `Etc/`. Any other, such as `EST`, `CET` or `Etc/GMT+1`, is a mistake in the file, since it may not be the local time that you mean.
 
+`00:00` is the start of a day. A cutoff may be then, but a rollover at exactly midnight is a mistake in the file unless it has `"next_day": true`, which makes it the end of the day. Neither this limit nor the one on zones applies to a pair that's built by hand.
+
 A term that turns back has a negative ODD, and MOVED BY says `kept in month` and what closed the later days. It has no date if that month isn't covered to its end, or has no open day.
 
 No forward settles on spot. So if spot is its month's last open day, a term in days or weeks that ends in that month rolls into the next, whatever `day_roll` says. Under `modified_following` its row also shows any holidays between spot and its plain date.

@@ -134,14 +134,10 @@ fn read_pair(name: Str, entry: PairEntry, markets: Map<Text, Market>) -> Pair {
     fail Invalid { place: "{place}.also_open", reason: "{other} appears twice" }
   }
 
-  rollover = entry.rollover
   Pair {
     base: read_currency(base, entry, markets, place),
     quote: read_currency(quote, entry, markets, place),
-    rollover: Rollover {
-      at: read_daily_time(rollover.time, rollover.zone, "{place}.rollover"),
-      next_day: rollover.next_day,
-    },
+    rollover: read_rollover(entry.rollover, "{place}.rollover"),
     also_open: find_calendars(entry.also_open, markets, place),
     month_roll: entry.month_roll,
     end_of_month: entry.end_of_month,
@@ -155,6 +151,20 @@ fn read_currency(name: Str, entry: PairEntry, markets: Map<Text, Market>, place:
   delay = entry.delays.get(name)
     else fail Invalid { place: "{place}.delays", reason: "{name} is needed" }
   Currency { calendar: market.calendar, delay, cutoff, warning }
+}
+
+fn read_rollover(entry: RolloverEntry, place: Str) -> Rollover {
+  at = read_daily_time(entry.time, entry.zone, place)
+
+  // Each trade date would end as its day begins, so every deal would get a later one.
+  if entry.time.ms_since_midnight() == 0 and not entry.next_day {
+    fail Invalid {
+      place,
+      reason: `00:00 is the start of the day. For its end, add "next_day": true`,
+    }
+  }
+
+  Rollover { at, next_day: entry.next_day }
 }
 
 fn find_calendars(names: [Text], markets: Map<Text, Market>, place: Str) -> List<Calendar> {

@@ -179,7 +179,12 @@ fn file_for(pair: Pair) -> Text {
 }
 
 test "a random pair is read back from a file with nothing lost" (seed: u32) {
-  written = deals.draw(seed).pair
+  var written = deals.draw(seed).pair
+  if written.rollover.at.time == TimeOfDay.of(0, 0, 0) and not written.rollover.next_day {
+    expect parse(file_for(written)) fails Invalid { place: "pairs.AAA/BBB.rollover", .. }
+    written.rollover.next_day = true
+  }
+
   desk = parse(file_for(written))
   expect desk.pairs.values().map(file_for) == [file_for(written)]
   expect desk.pairs.keys() == [written.name()]
