@@ -2,7 +2,7 @@
 import ../ladder { Ladder }
 import ./pair { Pair, Roll }
 import ../report
-import ./samples { day, eur_usd, example_pair, moment }
+import ./samples { daily, day, eur_usd, example_pair, moment }
 import ./term { Term }
 
 pub fn ask(pair: Pair, words: Str, now: Str) -> Ladder {
@@ -51,6 +51,20 @@ test "a closed TOD has the same reason as a closed value date" {
     "No TOD: banks are closed for EUR Good Friday (previous none, next 2027-03-30)",
     "No 2027-03-29: banks are closed for EUR Easter Monday (previous none, next 2027-03-30)",
   ]
+}
+
+test "a day that's offered says MISSED from the stroke of its cutoff, and never SOON" {
+  (clock, mark) = each(("13:59:59", ""), ("14:00:00", " EUR MISSED"), ("20:00:00", " EUR MISSED"))
+  expect footer(ask(example_pair("EUR/USD"), "2027-05-31", "2027-05-28T{clock}Z")) == [
+    "No 2027-05-31: banks are closed for USD Memorial Day (previous 2027-05-28{mark}, next 2027-06-01)",
+  ]
+}
+
+test "the next day that's offered may be missed too" {
+  var pair = example_pair("EUR/USD")
+  pair.base.cutoff = daily("00:00", "Asia/Tokyo")
+  expect footer(ask(pair, "TOD", "2027-05-31T16:00:00Z"))
+    == ["No TOD: banks are closed for USD Memorial Day (previous none, next 2027-06-01 EUR MISSED)"]
 }
 
 test "a past date is refused for that, even if it's closed or isn't covered" {
