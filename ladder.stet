@@ -140,6 +140,13 @@ pub fn build(pair: Pair, terms: [Term], now: Moment) -> Ladder fails NoDate {
     }
   }
 
+  // No day is offered after its cutoff without saying so.
+  claim if succeeds {
+    every omission in result.omitted {
+      if omission.reason is :closed(day) { day.marks_missed(pair, now) }
+    }
+  }
+
   claim if succeeds {
     result.pair == pair.name()
       and result.as_of == now

@@ -1,6 +1,7 @@
 // Why a day that a trader asked for is closed, and which days to offer instead.
 import time { Date }
 import ./calendar { Closure, Period, accounts_for, is_real }
+import ./cutoff { Cutoff, is_earlier }
 import ./pair { Pair }
 
 pub data ClosedDay {
@@ -10,6 +11,9 @@ pub data ClosedDay {
   // The nearest open day on each side, among those that are covered, from the trade date on.
   previous: Date?,
   next: Date?,
+  // The earlier cutoff of each of those days, if it has come and so it's too late to pay.
+  previous_missed: Cutoff? = none,
+  next_missed: Cutoff? = none,
 }
 
 pub ClosedDay is Shown {
@@ -37,6 +41,20 @@ pub spec fn ClosedDay.offers_nearest(self, pair: Pair, trade_date: Date) -> Bool
         (@previous is some(previous) and day <= previous) or (@next is some(next) and day >= next)
       }
     }
+}
+
+// Whether each day that's offered has its earlier cutoff as missed, just if either currency's has
+// come.
+pub spec fn ClosedDay.marks_missed(self, pair: Pair, now: Moment) -> Bool {
+  opaque
+  is_mark_for(@previous_missed, @previous, pair, now)
+    and is_mark_for(@next_missed, @next, pair, now)
+}
+
+pub spec fn is_mark_for(mark: Cutoff?, offered: Date?, pair: Pair, now: Moment) -> Bool {
+  date = offered else return mark is none
+  missed = mark else return now < pair.base.cutoff.on(date) and now < pair.quote.cutoff.on(date)
+  missed.left == :missed and is_earlier(missed, pair, date, now)
 }
 
 pub fn describe(pair: Pair, trade_date: Date, date: Date) -> ClosedDay {

@@ -115,6 +115,24 @@ test "while there's time to pay, a row says SOON just when either currency's war
   }
 }
 
+test "a day that's offered is marked just when its own row says MISSED, with the same currency" {
+  seed = each(0..deals.count)
+  (_, lines) = printed(seed) else return
+  deal = deals.draw(seed)
+  for line in lines {
+    (_, some(offers)) = line.cut_text(" (previous ") else continue
+    for offer in offers.trim_suffix(")").split_text(", next ") {
+      if offer == "none" { continue }
+      date = Date.parse(offer.cut(' ').0) else panic("`{offer}` doesn't begin with a date")
+      again = report.text(ladder.build(deal.pair, [:value_date(date)], deal.now))
+      page = again.lines()
+      own_row = page.first_where(each => each.starts_with("{date} ")) else panic("it has a row")
+      cutoff = cells_of(own_row, page[4])[5]
+      expect offer == if cutoff.ends_with(" MISSED") { "{date} {cutoff}" } else { "{date}" }
+    }
+  }
+}
+
 test "the heading gives the ladder's time, trade date and rollover" {
   (built, lines) = printed(each(0..deals.count)) else return
   as_of = time.parse(past(lines[0], "{built.pair} at ").replace(" UTC", "Z"))
