@@ -19,6 +19,7 @@
 13. A date is placed by the nearest standard terms, on the dates that they get when I ask for them, whatever else I ask for.
 14. Unless my pair asks for `modified_following` in `day_roll`, its terms in days and weeks only ever roll forward.
 15. `day_roll` moves only terms in days and weeks, and never one whose plain date is open, or whose next open day is in the same month.
+16. I'm never offered a day whose cutoff has passed without being told so beside it.
 
 ## Other rules
 - ODD is the difference from the plain calendar: how many days longer or shorter a term is than it would be if banks never closed.

@@ -63,7 +63,7 @@ Three more kinds of term mix with those above:
 
 Each of their rows gets a line that places it among the standard terms. Those are the default ladder's and every later whole year, whether or not you asked for them, apart from any with no date. Both counts run from the earlier term. If several terms share a date, SPOT is named if it's among them, and otherwise the first in the default ladder's order.
 
-A closed value date or `TOD` is listed with who's closed, or `the weekend`, and the nearest open days. A side says `none` if it has no open day that's covered and on or after the trade date. An earlier date or month, or the trade date's own month with no open day left, says `it's before the trade date`.
+A closed value date or `TOD` is listed with who's closed, or `the weekend`, and the nearest open days. A side says `none` if it has no open day that's covered and on or after the trade date. A day that it's too late to pay for is marked as its own row would be, as in `previous 2027-05-28 EUR MISSED`, but `SOON` isn't shown there. An earlier date or month, or the trade date's own month with no open day left, says `it's before the trade date`.
 
 ## The desk's file
 
@@ -101,7 +101,7 @@ Add it to a Stet project with `stet add FOLDER fx/ladder`, and import `fx/ladder
 
 `ladder.build(pair, terms, now)` in [ladder.stet](ladder.stet) returns the table as data, and `report.text` lays it out. Get a pair from `desk.parse`, as [examples/three_months.stet](examples/three_months.stet) does, or build a [`Pair`](src/pair.stet) yourself, as [examples/by_hand.stet](examples/by_hand.stet) does. Its `month_roll`, `end_of_month` and `day_roll` have the same defaults as in the file. A row's `cutoff` is the earlier of its two, and `later_warning` has the other whenever CUTOFF shows both. The library reads no file or clock.
 
-The broken dates are the terms `:value_date(date)`, `:month_end(month)` and `:imm(count)`. Their rows have a [`placement`](src/placement.stet), with the neighboring terms, their dates and both counts. A closed day's reason is `:closed`, whose [`ClosedDay`](src/closed_day.stet) has the closures and the days to offer. [examples/broken_dates.stet](examples/broken_dates.stet) reads both.
+The broken dates are the terms `:value_date(date)`, `:month_end(month)` and `:imm(count)`. Their rows have a [`placement`](src/placement.stet), with the neighboring terms, their dates and both counts. A closed day's reason is `:closed`, whose [`ClosedDay`](src/closed_day.stet) has the closures and the days to offer, with `previous_missed` and `next_missed` for their missed cutoffs. [examples/broken_dates.stet](examples/broken_dates.stet) reads both.
 
 Time zones come from a copy of the tz database that's built in, so rebuild with a newer Stet when a country changes its clocks' rules.
 
@@ -135,7 +135,8 @@ The reasons:
 - Each closed day on spot's row lengthened a currency's delay, could otherwise have been spot, or is a weekend between spot's plain date and spot. That none is missing is only tested.
 - A term is said to be before the trade date just when it's an earlier date or month, or it's the trade date's own month and is known to have no open day left.
 - Any other value date or `TOD` with no date is said to be closed just when the calendars cover it. The reason has just that day's weekends, or if there are none, just its holidays.
-- The days offered instead are the nearest open ones on each side, from the trade date on. If a side has no offer, it has no such day. An offered day's cutoff may have passed.
+- The days offered instead are the nearest open ones on each side, from the trade date on. If a side has no offer, it has no such day.
+- An offered day is marked as missed just when either currency's cutoff for it has come, and the mark is the earlier cutoff, as in its own row. Printing the mark is only tested.
 
 The cutoffs:
 - The time left in each row, and for same-day payment, runs to the earlier of the two cutoffs, and there's none once either has come. Each cutoff names its own currency, and is `SOON` from the start of that currency's warning until it's missed.
@@ -153,7 +154,7 @@ On a thousand random deals, which reach the ends of the calendars, changes of th
 - That each holiday shown would move its row's date, alone or with some of the others, if the calendars had no holidays but those. Every choice among them is tried, on rows with up to eight.
 - A rollover or a cutoff at a time that the clocks skip.
 - The other reasons for a term with no date: a day that isn't covered or a month with no open day. That a closed day's holidays are named once each and in order, and the wording of that reason and of each place.
-- The printed page, which is read back and compared with the ladder: its heading, every cell under its own column, the span, the places, and the terms with no date. Each line's `SOON` is also compared with the pair's own warnings.
+- The printed page, which is read back and compared with the ladder: its heading, every cell under its own column, the span, the places, and the terms with no date. Each line's `SOON` is also compared with the pair's own warnings, and each offered day's `MISSED` with that day's own row.
 
 On those deals, and 5,000 more with holidays and unusual weekends crowded around spot, that spot's row is enough to explain it: spot is the same with only the holidays shown, and with weekends only if the row has one.
 

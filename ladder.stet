@@ -214,7 +214,7 @@ pub fn build(pair: Pair, terms: [Term], now: Moment) -> Ladder fails NoDate {
   today = trade_date.at(pair, now)
   is_open_today = calendar.can_settle(pair.calendars(), today)
   standard = spot.settle(pair, today)
-  (dated, omitted) = settle_all(once_each_with_spot(terms), pair, today, standard)
+  (dated, omitted) = settle_all(once_each_with_spot(terms), pair, today, standard, now)
 
   // The lemmas below require these, and without them their proofs take a long search.
   prove pair.covers(today) and today <= standard.date
@@ -263,6 +263,7 @@ fn settle_all(
   pair: Pair,
   today: Date,
   spot: Settlement,
+  now: Moment,
 ) -> (List<Dated>, List<Omission>) {
   proved require pair.covers(today), pair.is_open(spot.date), explains_spot(spot, pair, today)
   claim every term: Term {
@@ -288,6 +289,9 @@ fn settle_all(
 
   claim every each in result.1 { each.term.has_no_date(pair, today, spot.date) }
   claim every each in result.1 { each.term.is_refused_for(each.reason, pair, today) }
+  claim every each in result.1 {
+    if each.reason is :closed(day) { day.marks_missed(pair, now) }
+  }
 
   var dated = List<Dated>(), omitted = List<Omission>()
   for at, term in terms {
@@ -301,7 +305,7 @@ fn settle_all(
     }
 
     settlement = term.settle(pair, today, spot) catch reason {
-      omitted.push(Omission { term, reason })
+      omitted.push(Omission { term, reason: reason_as_of(reason, pair, now) })
       continue
     }
 
@@ -310,6 +314,10 @@ fn settle_all(
 
   dated.sort_by(each => (each.settlement.date, each.settlement.unadjusted))
   (dated, omitted)
+}
+
+fn reason_as_of(reason: NoDate, pair: Pair, now: Moment) -> NoDate {
+  if reason is :closed(day) { :closed(day.as_of(pair, now)) } else { reason }
 }
 
 // The standard terms' dates, which are only worked out if there's a broken date to place.

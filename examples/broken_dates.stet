@@ -23,7 +23,8 @@ fn main() {
   }
 
   for omission in built.omitted {
-    if omission.reason is :closed(closed) and closed.next is some(next) {
+    :closed(closed) = omission.reason else continue
+    if closed.next is some(next) and closed.next_missed is none {
       Console.print("Offer {next} instead of {closed.date}")
     }
   }

@@ -67,6 +67,14 @@ test "the next day that's offered may be missed too" {
     == ["No TOD: banks are closed for USD Memorial Day (previous none, next 2027-06-01 EUR MISSED)"]
 }
 
+test "a caller reads an offered day's missed cutoff as data" {
+  built = ask(example_pair("EUR/USD"), "2027-05-31", "2027-05-28T20:00:00Z")
+  :closed(closed) = built.omitted[0].reason else panic("it's Memorial Day")
+  expect closed.previous_missed
+    == ladder.Cutoff { currency: "EUR", at: moment("2027-05-28T14:00:00Z"), left: :missed }
+  expect closed.next_missed is none
+}
+
 test "a past date is refused for that, even if it's closed or isn't covered" {
   date = each("2027-03-21", "2026-12-31", "0000-01-01")
   expect footer(ask(example_pair("EUR/USD"), date, "2027-03-25T14:20:00Z"))

@@ -20,11 +20,16 @@ pub ClosedDay is Shown {
   fn text(self) -> Text {
     holidays = @closures.filter_map(each => "{each.calendar} {try each.holiday}")
     cause = if holidays.is_empty() { "the weekend" } else { holidays.join(", ") }
-    "banks are closed for {cause} (previous {or_none(@previous)}, next {or_none(@next)})"
+    previous = offer_text(@previous, @previous_missed)
+    next = offer_text(@next, @next_missed)
+    "banks are closed for {cause} (previous {previous}, next {next})"
   }
 }
 
-fn or_none(date: Date?) -> Text { "{date else return "none"}" }
+fn offer_text(offered: Date?, mark: Cutoff?) -> Text {
+  date = offered else return "none"
+  if mark is some(missed) { "{date} {missed.currency} MISSED" } else { "{date}" }
+}
 
 // Whether `closures` has all that closes the date, and nothing else.
 pub spec fn ClosedDay.is_explained(self, pair: Pair) -> Bool {
@@ -71,4 +76,18 @@ pub fn describe(pair: Pair, trade_date: Date, date: Date) -> ClosedDay {
     previous: calendar.last_open_in(calendars, so_far) catch _ { none },
     next: calendar.first_open_from(calendars, date) catch _ { none },
   }
+}
+
+// Marks each day that's offered if it's too late to pay for it at `now`.
+pub fn ClosedDay.as_of(self, pair: Pair, now: Moment) -> ClosedDay {
+  ClosedDay {
+    ..self,
+    previous_missed: missed_on(@previous, pair, now),
+    next_missed: missed_on(@next, pair, now),
+  }
+}
+
+fn missed_on(offered: Date?, pair: Pair, now: Moment) -> Cutoff? {
+  earlier = cutoff.on(pair, try offered, now)[0]
+  if earlier.left == :missed { earlier } else { none }
 }

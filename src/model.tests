@@ -188,7 +188,12 @@ test "every term has the model's date, or is listed as having none" {
   }
 }
 
-fn Model.closed_reason(self, date: Date) -> Text {
+fn model_offer(deal: Deal, date: Date) -> Text {
+  missed = model_cutoffs(deal, date).first_where(each => each.at <= deal.now) else return "{date}"
+  "{date} {missed.currency} MISSED"
+}
+
+fn Model.closed_reason(self, deal: Deal, date: Date) -> Text {
   calendars = required(@pair)
   var causes = List<Text>()
   for each in calendars {
@@ -197,8 +202,8 @@ fn Model.closed_reason(self, date: Date) -> Text {
 
   if calendars.any(each => rests(each, date)) { causes = ["the weekend"] }
   offered = @good.filter(day => is_covered(@pair, day))
-  previous = offered.last_where(day => day < date).map(day => "{day}") else "none"
-  next = offered.first_where(day => day > date).map(day => "{day}") else "none"
+  previous = offered.last_where(day => day < date).map(day => model_offer(deal, day)) else "none"
+  next = offered.first_where(day => day > date).map(day => model_offer(deal, day)) else "none"
   "banks are closed for {causes.join(", ")} (previous {previous}, next {next})"
 }
 
@@ -211,7 +216,8 @@ fn Model.is_past(self, term: Term) -> Bool {
 }
 
 test "the reason that a term has no date is true, and is the first that applies" {
-  (built, model) = ladder_and_model(deals.draw(each(0..deals.count))) else return
+  deal = deals.draw(each(0..deals.count))
+  (built, model) = ladder_and_model(deal) else return
   for omission in built.omitted {
     end = model.plain_end(omission.term)
     expect (omission.reason == :before_trade_date) == model.is_past(omission.term)
@@ -221,7 +227,7 @@ test "the reason that a term has no date is true, and is the first that applies"
         and closed.date == end
         and is_covered(model.pair, end)
         and not model.good.has(end)
-        and "{omission.reason}" == model.closed_reason(end)
+        and "{omission.reason}" == model.closed_reason(deal, end)
       :month_closed(month) => month == end.year_month()
         and is_covered(model.pair, month.last_day())
         and last_in_month(model.good, end) is none
@@ -589,6 +595,8 @@ fn edges_met(deal: Deal) -> List<Text> {
     if omission.reason is :closed(closed) {
       if closed.previous is none { met.push("no previous day is offered") }
       if closed.next is none { met.push("no next day is offered") }
+      if closed.previous_missed is not none { met.push("the previous day is missed") }
+      if closed.next_missed is not none { met.push("the next day is missed") }
       if samples.holidays_in(closed.closures).size > 1 { met.push("two holidays close a day") }
     }
 
@@ -631,6 +639,8 @@ test "the deals meet every edge" {
     "the clocks repeat the rollover",
     "the clocks skip the rollover",
     "the last day covered",
+    "the next day is missed",
+    "the previous day is missed",
     "the trade date isn't covered",
     "two holidays close a day",
   ]
