@@ -50,7 +50,7 @@ fn check_cutoffs(text: Str, row: Row, now: Moment) {
 }
 
 // Cuts a line into its cells by where the headings stand, so each has to be under its own.
-fn cells_of(line: Str, headings: Str) -> List<Text> {
+pub fn cells_of(line: Str, headings: Str) -> List<Text> {
   [date, days, step, cutoff, moved_by] = ["SETTLES", "DAYS", "STEP", "CUTOFF", "MOVED BY"].map(
     heading => headings.find_bytes(heading) else panic("there's no {heading} column")
   ) else panic("there are five")
