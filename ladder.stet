@@ -173,6 +173,13 @@ pub fn build(pair: Pair, terms: [Term], now: Moment) -> Ladder fails NoDate {
     }
   }
 
+  // A term in months only names holidays of spot's month if `end_of_month` changed its date.
+  claim if succeeds {
+    every row in result.rows {
+      not row.term.blames_spot_needlessly(row.settlement, pair, result.trade_date, result.spot_date)
+    }
+  }
+
   claim if succeeds {
     every row in result.rows { row.warns_when_due(pair, now) }
   }

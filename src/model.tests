@@ -515,6 +515,25 @@ test "day_roll changes only terms in days and weeks that would have left their m
     == plain.omitted.filter(each => each.term is not :days(_) | :weeks(_))
 }
 
+// Whether spot is only its month's last open day because of a holiday.
+fn Model.spot_needed_holiday(self) -> Bool {
+  last_in_month(@good, @spot) == @spot and @weekdays(rest_of_month(@spot)).size > 1
+}
+
+test "if a holiday made spot a month end, a date that end_of_month didn't change keeps its reasons" {
+  deal = deals.draw(each(0..deals.count))
+  (built, model) = ladder_and_model(deal) else return
+  if not model.spot_needed_holiday() { return }
+
+  without = ladder.build(Pair { ..deal.pair, end_of_month: false }, deal.terms, deal.now)
+  for row in built.rows.filter(row => model.follows_month_end(row.term)) {
+    plain = without.rows.first_where(each => each.term == row.term) else continue
+    if plain.settlement.date == row.settlement.date {
+      expect row.settlement == Settlement { ..plain.settlement, month_rule: :month_end }
+    }
+  }
+}
+
 fn reopen(edit calendar: Calendar, date: Date) {
   calendar.holidays.edit_value(holidays => { _ = holidays.swap_remove(date) })
 }

@@ -276,6 +276,23 @@ pub spec fn names_month_rule(found: Settlement, is_end_to_end: Bool) -> Bool {
   }
 }
 
+// Whether a term in months names a holiday of spot's month, though it has the same date without
+// `end_of_month`.
+pub spec fn Term.blames_spot_needlessly(
+  self,
+  found: Settlement,
+  pair: Pair,
+  trade_date: Date,
+  spot: Date,
+) -> Bool {
+  opaque
+  self is :months(_)
+    and @allows(Pair { ..pair, end_of_month: false }, trade_date, spot, found.date)
+    and any closure in found.moved_by {
+      closure.holiday is not none and month_number(closure.date) == month_number(spot)
+    }
+}
+
 // The rules leave no choice, so a date that they allow is the right one.
 pub proof fn has_one_date(term: Term, pair: Pair, trade_date: Date, spot: Date, a: Date, b: Date) {
   require term.allows(pair, trade_date, spot, a), term.allows(pair, trade_date, spot, b)
