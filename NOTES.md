@@ -20,6 +20,7 @@
 14. Unless my pair asks for `modified_following` in `day_roll`, its terms in days and weeks only ever roll forward.
 15. `day_roll` moves only terms in days and weeks, and never one whose plain date is open, or whose next open day is in the same month.
 16. I'm never offered a day whose cutoff has passed without being told so beside it.
+17. A term in months names holidays of spot's month only if `end_of_month` changed its date.
 
 ## Other rules
 - ODD is the difference from the plain calendar: how many days longer or shorter a term is than it would be if banks never closed.
@@ -37,7 +38,8 @@
 - `end_of_month` applies under either `month_roll`.
 - For spot, ODD is measured from the trade date plus the longer delay, in plain days.
 - A row shows the holidays on the days that its date was moved past. One on any of the pair's calendars' weekends is shown as the weekend. If either of two holidays would have been enough, both may be shown.
-- Under `end_of_month` a row also shows the holidays that made spot the last open day of its month, unless the term would have gone to its month's end anyway. If holidays in the target month bring it back to where it began, both months' are shown.
+- Under `end_of_month`, if spot needed a holiday to be its month's last open day and the term has the same date with the setting off, its row says `month end` and then just what it would show with the setting off. That may be nothing, if it's on its plain date.
+- Any other row under `end_of_month` shows the closed days after its date in its month, and none that it passed on the way. It shows those after spot in spot's month too, unless weekends alone leave the term at most one day of its month to roll to and `month_roll` gives the same date.
 - The holidays that moved spot are shown on spot's row only, and of those in the delay, just the ones of the currency that was ready last. One that lengthened a delay without keeping spot off any day isn't shown.
 - Spot's row says `weekend` for one that lengthened the delay of the currency that was ready last, or closed a day between then and spot. It also says so whenever the holidays that it shows aren't enough by themselves to put spot there, whichever of the pair's calendars has the weekend.
 - Spot is always in the ladder. A term that's asked for twice appears once, 12M prints as 1Y, and 1D as SN.

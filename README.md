@@ -130,8 +130,10 @@ The dates:
 The reasons:
 - Every holiday and weekend in a row is real. A holiday on any of the calendars' weekends counts as the weekend.
 - Unless it's spot's or has a month rule, a row has just the closed days from its plain date to its date. If it left its month in spite of `day_roll`, it has the holidays since spot too.
-- A row has a month rule, `kept in month` or `month end`, just when that rule applied. It then has the closed days after its date in that month, and none from earlier in that month, even if it passed them.
-- Under `end_of_month` a row also has the closed days that made spot the end of its month. If `month_roll` alone gives the same date, it may have them or not.
+- A row has a month rule, `kept in month` or `month end`, just when that rule applied.
+- Under `end_of_month`, if spot needed a holiday to end its month and `month_roll` alone gives the same date, the row has just the closed days that `month_roll` alone would give it.
+- Any other row with a month rule has the closed days after its date in that month, and none from earlier in that month, even if it passed them.
+- If `end_of_month` changed a term's date, its row also has the closed days that made spot the end of its month. Otherwise a term in months names no holiday of spot's month.
 - Each closed day on spot's row lengthened a currency's delay, could otherwise have been spot, or is a weekend between spot's plain date and spot. That none is missing is only tested.
 - A term is said to be before the trade date just when it's an earlier date or month, or it's the trade date's own month and is known to have no open day left.
 - Any other value date or `TOD` with no date is said to be closed just when the calendars cover it. The reason has just that day's weekends, or if there are none, just its holidays.

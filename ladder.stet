@@ -239,6 +239,12 @@ pub fn build(pair: Pair, terms: [Term], now: Moment) -> Ladder fails NoDate {
     term.is_ahead_and_covered(row.term, pair, today, standard.date, row.settlement.date)
   }
 
+  prove every row in rows {
+    not row.term.blames_spot_needlessly(row.settlement, pair, today, standard.date)
+  } by {
+    term.blames_spot_fairly(row.term, row.settlement, pair, today, standard.date)
+  }
+
   Ladder {
     pair: pair.name(),
     as_of: now,

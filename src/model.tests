@@ -461,8 +461,26 @@ fn Model.needs_month_end_rule(self, term: Term, date: Date) -> Bool {
   @weekdays(rest_of_month(end)).size > 1 or (@pair.month_roll == :following and date < end)
 }
 
+// Whether spot is only its month's last open day because of a holiday.
+fn Model.spot_needed_holiday(self) -> Bool {
+  last_in_month(@good, @spot) == @spot and @weekdays(rest_of_month(@spot)).size > 1
+}
+
+fn Model.without_end_of_month(self) -> Model {
+  Model { ..self, pair: Pair { ..@pair, end_of_month: false } }
+}
+
+// Whether the row is under `end_of_month`, but has the reasons that it would have without it.
+fn Model.has_plain_reasons(self, term: Term) -> Bool {
+  @follows_month_end(term)
+    and @spot_needed_holiday()
+    and @without_end_of_month().date(term) == @date(term)
+}
+
 fn Model.holidays(self, term: Term, date: Date) -> List<Text> {
   if term == :spot { return @spot_holidays() }
+  if @has_plain_reasons(term) { return @without_end_of_month().holidays(term, date) }
+
   passed = if @follows_month_end(term) and @needs_month_end_rule(term, date) {
     rest_of_month(@spot) + rest_of_month(date)
   } else if @turns_back(term) {
@@ -515,11 +533,6 @@ test "day_roll changes only terms in days and weeks that would have left their m
     == plain.omitted.filter(each => each.term is not :days(_) | :weeks(_))
 }
 
-// Whether spot is only its month's last open day because of a holiday.
-fn Model.spot_needed_holiday(self) -> Bool {
-  last_in_month(@good, @spot) == @spot and @weekdays(rest_of_month(@spot)).size > 1
-}
-
 test "if a holiday made spot a month end, a date that end_of_month didn't change keeps its reasons" {
   deal = deals.draw(each(0..deals.count))
   (built, model) = ladder_and_model(deal) else return
@@ -538,18 +551,21 @@ fn reopen(edit calendar: Calendar, date: Date) {
   calendar.holidays.edit_value(holidays => { _ = holidays.swap_remove(date) })
 }
 
-// This doesn't rely on the model. Spot is left out, since a holiday that it doesn't show can hold
-// it up just as long as one that it does.
+// Spot is left out, since a holiday that it doesn't show can hold it up just as long as one that it
+// does. A row that has the reasons it would without `end_of_month` is tried without that.
 test "a term would be different if banks opened on a holiday that it shows" {
   deal = deals.draw(each(0..deals.count))
-  built = ladder.build(deal.pair, deal.terms, deal.now) catch :not_covered(_, _) { return }
+  (built, model) = ladder_and_model(deal) else return
   for row in built.rows.filter(row => row.term != :spot) {
+    is_plain = model.has_plain_reasons(row.term)
+
     // The first and the last are where a stray holiday would be.
     days = row.settlement.moved_by
       .filter(closure => closure.holiday is not none)
       .map(closure => closure.date)
     for date in days.first_items(1) + days.last_items(1) {
       var opened = copy deal.pair
+      if is_plain { opened.end_of_month = false }
       reopen(edit opened.base.calendar, date)
       reopen(edit opened.quote.calendar, date)
       for edit other in opened.also_open { reopen(edit other, date) }
@@ -557,7 +573,7 @@ test "a term would be different if banks opened on a holiday that it shows" {
       again =
         ladder.build(opened, [row.term], deal.now).rows.first_where(each => each.term == row.term)
       expect again?.settlement.date != row.settlement.date
-        or again?.settlement.month_rule != row.settlement.month_rule
+        or (not is_plain and again?.settlement.month_rule != row.settlement.month_rule)
     }
   }
 }
@@ -586,6 +602,14 @@ fn edges_met(deal: Deal) -> List<Text> {
     if row.term is :months(_) and row.settlement.month_rule is some(rule) { met.push(rule.label) }
     if row.term is :days(_) | :weeks(_) and row.settlement.odd_days() < 0 {
       met.push("day_roll turns back")
+    }
+
+    if model.has_plain_reasons(row.term) {
+      met.push(match row.settlement.odd_days().sign() {
+        -1 => "a month end turns back anyway"
+        0 => "a month end is on its plain date"
+        else => "a month end is rolled to anyway"
+      })
     }
 
     if model.is_stopped_by_spot(row.term) {
@@ -635,6 +659,9 @@ test "the deals meet every edge" {
   expect met.keys().sorted() == [
     "a date is on a standard term",
     "a date is past",
+    "a month end is on its plain date",
+    "a month end is rolled to anyway",
+    "a month end turns back anyway",
     "a month has no open day left",
     "a month is closed",
     "a month is partly covered",

@@ -43,6 +43,12 @@ pub spec fn Settlement.is_explained(self, calendars: [Calendar], spot: Date?) ->
     }
 }
 
+// Whether `moved_by` is what it would be if the date had only rolled there, forward or back.
+pub spec fn Settlement.is_explained_by_roll(self, calendars: [Calendar]) -> Bool {
+  month_rule: MonthRule? = if @date < @unadjusted { :kept_in_month } else { none }
+  Settlement { ..self, month_rule }.is_explained(calendars, none)
+}
+
 // Whether `moved_by` has the holidays between spot and the plain date, every closure from then to
 // the date, and nothing else.
 pub spec fn Settlement.is_explained_since(self, calendars: [Calendar], spot: Date) -> Bool {
