@@ -162,6 +162,6 @@ On those deals, and 5,000 more with holidays and unusual weekends crowded around
 
 On random pairs, that a valid desk's file is accepted, and keeps its rollovers, cutoffs and warnings. On random terms, that each reads back from its text.
 
-By examples: that `sat` and the other names are the right days of the week (the proofs take that as given), which terms are malformed, a term that runs past the year 9999, which mistakes in the file are refused, its defaults, and the command's arguments, messages and exit codes. test/run.sh runs the built command on a very large desk, and test/user.sh runs the examples from another project.
+By examples: that `sat` and the other names are the right days of the week (the proofs take that as given), which terms are malformed, a term that runs past the year 9999, which mistakes in the file are refused, its defaults, and the command's arguments, messages and exit codes. test/run.sh runs the built command on a very large desk, test/lost_output.sh runs it with a full disk, and test/user.sh runs the examples from another project.
 
 Nothing has been compared with a market's published dates, so the model shares this project's reading of the conventions (see NOTES.md).

@@ -31,8 +31,21 @@ fn complain(exit_code: u8, message: Str) -> u8 {
   io.report(exit_code, "ladder: {system.unquoted_line(message)}")
 }
 
+// Returns the exit code. All output has to go through here, or losing it would exit with 101.
+fn print(text: Str) -> u8 {
+  io.with_stdout(add => add(text)) catch e {
+    return complain(exit_output_lost, "the output is incomplete: {e}")
+  }
+
+  0
+}
+
 fn main() -> u8 {
-  options = cli.read<Options>("ladder") catch e { return cli.report(e) }
+  options = cli.read<Options>("ladder", prints_help: false) catch e {
+    if e.reason == :help { return print(e.help.map(line => "{line}\n").join("")) }
+    return cli.report(e)
+  }
+
   source = io.read(options.desk.path()) catch e { return complain(exit_bad_input, "{e}") }
   supplied = desk.parse(source) catch e {
     return complain(exit_bad_input, "{options.desk.text()}: {e}")
@@ -49,9 +62,5 @@ fn main() -> u8 {
     return complain(exit_no_ladder, "no dates for {options.pair}: {reason}")
   }
 
-  io.with_stdout(add => add(report.text(built))) catch e {
-    return complain(exit_output_lost, "the output is incomplete: {e}")
-  }
-
-  0
+  print(report.text(built))
 }
