@@ -1,7 +1,7 @@
 # Notes
 
 ## Open questions about the spec
-- What should a term in days or weeks do if `day_roll` would turn it back onto spot? With spot on Fri 2027-05-28, the last open day of May, that's SN, 2D and 3D. The ticket for `day_roll` says to take the previous open day, but rule 5 forbids a forward on spot. For now the rule wins, and the term takes the next open day, 1 June, as it does under `following`. The other choice is to give it no date.
+None.
 
 ## Rules that must always hold
 1. I'm never given a settlement date on which a bank that my pair needs is closed, or might be.

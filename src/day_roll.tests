@@ -93,6 +93,7 @@ test "in a month with no open day, a term has the reason that a term in months g
 test "a term that would turn back onto spot rolls forward instead" {
   built = ask(modified(), "SN 2D 3D", "2027-05-26T12:00:00Z")
   expect dates(built) == ["SPOT 2027-05-28", "SN 2027-06-01", "2D 2027-06-01", "3D 2027-06-01"]
+  expect built.rows[1..].map(row => row.settlement.odd_days()) == [3, 2, 1]
   expect built == ask(example_pair("EUR/USD"), "SN 2D 3D", "2027-05-26T12:00:00Z")
 }
 
