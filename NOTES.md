@@ -37,7 +37,7 @@ None.
 - If the target month is too short for spot's day, the term ends on that month's last day, which isn't counted as odd.
 - `end_of_month` applies under either `month_roll`.
 - For spot, ODD is measured from the trade date plus the longer delay, in plain days.
-- A row shows the holidays on the days that its date was moved past. One on any of the pair's calendars' weekends is shown as the weekend. If either of two holidays would have been enough, both may be shown.
+- A row shows the holidays on the days that its date was moved past. One on any of the pair's calendars' weekends is shown as the weekend, except that spot's row may name one that lengthened its own currency's delay. If either of two holidays would have been enough, both may be shown.
 - Under `end_of_month`, if spot needed a holiday to be its month's last open day and the term has the same date with the setting off, its row says `month end` and then just what it would show with the setting off. That may be nothing, if it's on its plain date.
 - Any other row under `end_of_month` shows the closed days after its date in its month, and none that it passed on the way. It shows those after spot in spot's month too, unless weekends alone leave the term at most one day of its month to roll to and `month_roll` gives the same date.
 - The holidays that moved spot are shown on spot's row only, and of those in the delay, just the ones of the currency that was ready last. One that lengthened a delay without keeping spot off any day isn't shown.

@@ -33,7 +33,7 @@ A term is `TOD` (the trade date), `TOM` (the next open day), `SPOT`, `SN` (the o
 | CUTOFF | The currency whose cutoff comes first on that date, and the time left, with `SOON` or `MISSED`. If that has neither and the later cutoff is `SOON`, it follows, as in `CAD 1h 30m, USD 3h 00m SOON`. In a tie the base currency comes first |
 | MOVED BY | The month rule, weekend and holidays that put the date there. A holiday has its year if that isn't the date's |
 
-It exits with 1 if the calendars don't cover the trade date and spot, 2 for a mistake in the arguments or the desk's file, and 3 if the output couldn't be written.
+It exits with 1 if the calendars don't cover the trade date and spot, 2 for a mistake in the arguments or the desk's file, and 3 if the table or the help couldn't be written. A closed pipe, as after `| head`, ends it quietly with 141.
 
 ### Broken dates
 
@@ -128,7 +128,7 @@ The dates:
 - Each broken date's row, and no other, is placed by the nearest standard terms, on the dates that they get when they're asked for. Its counts are the true distances, and a shared date is named by the right term.
 
 The reasons:
-- Every holiday and weekend in a row is real. A holiday on any of the calendars' weekends counts as the weekend.
+- Every holiday and weekend in a row is real. A holiday on any of the calendars' weekends counts as the weekend, except that spot's row may name one on another calendar's weekend if it lengthened its own currency's delay.
 - Unless it's spot's or has a month rule, a row has just the closed days from its plain date to its date. If it left its month in spite of `day_roll`, it has the holidays since spot too.
 - A row has a month rule, `kept in month` or `month end`, just when that rule applied.
 - Under `end_of_month`, if spot needed a holiday to end its month and `month_roll` alone gives the same date, the row has just the closed days that `month_roll` alone would give it.
@@ -160,7 +160,7 @@ On a thousand random deals, which reach the ends of the calendars, changes of th
 
 On those deals, and 5,000 more with holidays and unusual weekends crowded around spot, that spot's row is enough to explain it: spot is the same with only the holidays shown, and with weekends only if the row has one.
 
-On random pairs, that a valid desk's file is accepted, and keeps its rollovers, cutoffs and warnings. On random terms, that each reads back from its text.
+On random pairs, that a valid desk's file is accepted, and keeps its rollovers, cutoffs and warnings. On random terms, that each reads back from its text. On every name in the tz database, that the file accepts just places and UTC.
 
 By examples: that `sat` and the other names are the right days of the week (the proofs take that as given), which terms are malformed, a term that runs past the year 9999, which mistakes in the file are refused, its defaults, and the command's arguments, messages and exit codes. test/run.sh runs the built command on a very large desk, test/lost_output.sh runs it with a full disk, and test/user.sh runs the examples from another project.
 
