@@ -9,22 +9,15 @@ None.
 3. The day counts between neighboring dates add up exactly to the whole span.
 4. Spot gives each currency its full delay, and comes no later than it has to.
 5. Nothing settles before the trade date, and no forward settles on or before spot.
-6. I'm never told that there's time left to pay once either currency's cutoff has passed.
-7. The holidays shown beside a date are real, are enough to explain why it moved, and include none that had nothing to do with it.
-8. What spot's row shows is enough to explain it. From the same trade date, with only the holidays shown, and with weekends only if it says `weekend`, I get the same spot.
-9. While there's still time to pay for a row's date, the row says SOON if either currency's warning has begun, and never otherwise.
-10. The first time left in a row is always the time to its earlier cutoff.
-11. A date that I name settles on that very day or not at all, and a month settles on its last open day or not at all.
-12. A day that's offered instead is one that I could ask for and get, and none on its side is nearer.
-13. A date is placed by the nearest standard terms, on the dates that they get when I ask for them, whatever else I ask for.
-14. Unless my pair asks for `modified_following` in `day_roll`, its terms in days and weeks only ever roll forward.
-15. `day_roll` moves only terms in days and weeks, and never one whose plain date is open, or whose next open day is in the same month.
-16. I'm never offered a day whose cutoff has passed without being told so beside it.
-17. A term in months names holidays of spot's month only if `end_of_month` changed its date.
+6. A date that I name settles on that very day or not at all, and a month settles on its last open day or not at all.
+7. A term in days or weeks takes the first open day from its plain date, unless that's in a later month and my pair's `day_roll` is `modified_following`. `day_roll` moves no other term.
+8. The holidays shown beside a date are real, are enough to explain why it moved, and include none that had nothing to do with it. So from the same trade date, with only the holidays on spot's row, and with weekends only if it says `weekend`, I get the same spot. And a term in months names holidays of spot's month only if `end_of_month` changed its date.
+9. The first time left in a row is the time to its earlier cutoff, so I'm never told that there's time left to pay once either currency's cutoff has passed.
+10. While there's still time to pay for a row's date, the row says SOON if either currency's warning has begun, and never otherwise.
+11. A day that's offered instead is one that I could ask for and get, and none on its side is nearer. If its cutoff has passed, I'm told so beside it.
+12. A date is placed by the nearest standard terms, on the dates that they get when I ask for them, whatever else I ask for.
 
 ## Other rules
-- ODD is the difference from the plain calendar: how many days longer or shorter a term is than it would be if banks never closed.
-- Each currency counts its own delay in its own open days, and the later one wins.
 - Nothing is guessed outside `covers`, not even a weekend. So a term only takes its month's last open day if the calendars cover that month to its end.
 - On the stroke of a rollover it's the next trade date, and on the stroke of a cutoff it's missed.
 - A holiday can be a trade date. A day that's the weekend for both currencies can't, so a deal after Friday's rollover is Monday's.
@@ -33,7 +26,6 @@ None.
 - A cutoff or rollover time that a change of the clocks skips or repeats takes its earlier reading.
 - Time left is rounded down when it's printed.
 - Calendars in `also_open` apply to every term, including TOD and TOM, but their cutoffs don't count. Naming one of the pair's own currencies there changes nothing.
-- TOM and IMM dates always roll forward, even into the next month.
 - If the target month is too short for spot's day, the term ends on that month's last day, which isn't counted as odd.
 - `end_of_month` applies under either `month_roll`.
 - For spot, ODD is measured from the trade date plus the longer delay, in plain days.
