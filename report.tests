@@ -1,5 +1,5 @@
 import ./src/pair { Pair }
-import ./src/samples { daily, day, eur_usd, example_pair, moment }
+import ./src/samples { daily, eur_usd, example_pair, moment, with_feast }
 
 test "the table shows day counts, odd days, cutoffs and what moved each date" {
   pair = eur_usd(eur: ["2027-03-29"], usd: ["2027-05-31"])
@@ -52,10 +52,6 @@ test "a name can't put an escape on the terminal" {
   expect not text(ladder.build(pair, [:months(24)], moment("2027-01-07T12:00:00Z"))).has(0x1b)
 }
 
-fn add_feast(edit calendar: ladder.Calendar, date: Str) {
-  calendar.holidays.edit_value(holidays => { holidays[day(date)] = "Feast" })
-}
-
 // Spot's SETTLES, ODD and MOVED BY, for a deal on Friday 11 June 2027.
 fn fridays_spot(pair: Pair) -> List<Text> {
   row = ladder.build(pair, [], moment("2027-06-11T12:00:00Z")).rows[0]
@@ -65,15 +61,14 @@ fn fridays_spot(pair: Pair) -> List<Text> {
 test "spot says weekend when the other currency's weekend hides a holiday" {
   var pair = example_pair("EUR/USD")
   pair.base.calendar.weekend = [:fri]
-  add_feast(edit pair.base.calendar, "2027-06-12")
+  pair = with_feast(pair, "EUR", "2027-06-12")
   expect fridays_spot(pair) == ["Mon 2027-06-14", "+1", "weekend"]
 }
 
 test "spot says weekend when the holiday that it shows wouldn't be reached without one" {
   var pair = example_pair("EUR/USD")
   pair.base.calendar.weekend = [:fri]
-  add_feast(edit pair.base.calendar, "2027-06-13")
-  add_feast(edit pair.base.calendar, "2027-06-14")
+  pair = with_feast(pair, "EUR", "2027-06-13", through: "2027-06-14")
   expect fridays_spot(pair) == ["Tue 2027-06-15", "+2", "weekend; EUR Feast (14 Jun)"]
 }
 
@@ -81,7 +76,7 @@ test "spot says weekend for a calendar that only has to be open" {
   var pair = example_pair("EUR/GBP")
   pair.base.calendar.weekend = []
   pair.quote.calendar.weekend = []
-  add_feast(edit pair.base.calendar, "2027-06-13")
+  pair = with_feast(pair, "EUR", "2027-06-13")
   expect fridays_spot(pair) == ["Mon 2027-06-14", "+1", "weekend"]
 }
 

@@ -2,18 +2,12 @@
 import ../ladder { Ladder }
 import ./pair { Pair, Roll }
 import ../report
-import ./samples { daily, day, eur_usd, example_pair, moment }
+import ./samples { daily, day, eur_usd, example_pair, moment, with_feast }
 import ./term { Term }
 
 pub fn ask(pair: Pair, words: Str, now: Str) -> Ladder {
   terms = words.words().map(word => Term.read(word) else panic("a test's term is valid"))
   ladder.build(pair, terms, moment(now))
-}
-
-fn eur_usd_with_feast() -> Pair {
-  var pair = example_pair("EUR/USD")
-  pair.quote.calendar.holidays.edit_value(holidays => { holidays[day("2027-06-16")] = "Feast" })
-  pair
 }
 
 pub fn dates(built: Ladder) -> List<Text> {
@@ -116,8 +110,7 @@ test "the trade date's own month has a date until its last open day rolls over" 
 }
 
 test "a month with no open day is past if it's the trade date's own, however much is covered" {
-  february = day("2027-02-01").through(day("2027-02-28")).map(date => "{date}")
-  var pair = eur_usd(february.map(text => text[..]))
+  var pair = with_feast(eur_usd(), "EUR", "2027-02-01", through: "2027-02-28")
   expect footer(ask(pair, "2027-02", "2027-01-07T12:00:00Z"))
     == ["No 2027-02: no day of 2027-02 is open in every calendar"]
 
@@ -145,7 +138,8 @@ test "IMM1 is the first IMM date after spot, and never spot itself" {
 }
 
 test "a closed IMM date rolls forward, and comes before a value date on the same day" {
-  expect body(ask(eur_usd_with_feast(), "2027-06-17 IMM1", "2027-03-25T14:20:00Z")) == """
+  pair = with_feast(example_pair("EUR/USD"), "USD", "2027-06-16")
+  expect body(ask(pair, "2027-06-17 IMM1", "2027-03-25T14:20:00Z")) == """
     TERM        SETTLES         DAYS  STEP  ODD  CUTOFF       MOVED BY
     SPOT        Wed 2027-03-31     0     0   +4  EUR 5d 23h   weekend; EUR Good Friday (26 Mar); EUR Easter Monday (29 Mar)
     IMM1        Thu 2027-06-17    78    78   +1  EUR 83d 23h  USD Feast (16 Jun)
@@ -158,8 +152,8 @@ test "a closed IMM date rolls forward, and comes before a value date on the same
 }
 
 test "a closed IMM date that would roll to spot isn't IMM1" {
-  expect dates(ask(eur_usd_with_feast(), "IMM1", "2027-06-14T12:00:00Z"))
-    == ["SPOT 2027-06-17", "IMM1 2027-09-15"]
+  pair = with_feast(example_pair("EUR/USD"), "USD", "2027-06-16")
+  expect dates(ask(pair, "IMM1", "2027-06-14T12:00:00Z")) == ["SPOT 2027-06-17", "IMM1 2027-09-15"]
 }
 
 test "spot names a date that TOM shares, and whole years count as far as they're covered" {
@@ -186,8 +180,7 @@ test "a term that's asked for doesn't place a date unless it's standard, and No 
 
 // Its calendars run to the year 9999, and it's closed from `first` to `last`.
 fn closed_between(first: Str, last: Str) -> Pair {
-  closed = day(first).through(day(last)).map(date => "{date}")
-  var pair = eur_usd(closed.map(text => text[..]))
+  var pair = with_feast(eur_usd(), "EUR", first, through: last)
   pair.base.calendar.covers.last = day("9999-12-31")
   pair.quote.calendar.covers.last = day("9999-12-31")
   pair

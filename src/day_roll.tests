@@ -2,20 +2,10 @@
 import ./broken_dates { ask, body, dates, footer }
 import ./calendar { Period }
 import ./pair { Pair, Roll }
-import ./samples { day, example_pair }
+import ./samples { day, example_pair, with_feast }
 
 fn modified() -> Pair {
   Pair { ..example_pair("EUR/USD"), day_roll: :modified_following }
-}
-
-// USD is closed from `first` to `last` too.
-fn with_feast(first: Str, last: Str) -> Pair {
-  var pair = modified()
-  pair.quote.calendar.holidays.edit_value(holidays => {
-    for date in day(first).through(day(last)) { holidays[date] = "Feast" }
-  })
-
-  pair
 }
 
 test "two weeks that end on Memorial Day turn back to stay in May" {
@@ -69,7 +59,8 @@ test "TOM still leaves its month" {
 }
 
 test "an IMM date still leaves its month" {
-  built = ask(with_feast("2027-06-16", "2027-06-30"), "77D IMM1", "2027-03-25T14:20:00Z")
+  pair = with_feast(modified(), "USD", "2027-06-16", through: "2027-06-30")
+  built = ask(pair, "77D IMM1", "2027-03-25T14:20:00Z")
   expect dates(built) == ["SPOT 2027-03-31", "77D 2027-06-15", "IMM1 2027-07-01"]
   expect built.rows[1..].map(row => row.settlement.odd_days()) == [-1, 15]
 }
@@ -84,7 +75,8 @@ test "to turn back, a term needs its month covered to the end, but not the next"
 }
 
 test "in a month with no open day, a term has the reason that a term in months gets" {
-  expect footer(ask(with_feast("2027-06-01", "2027-06-30"), "3W 1M", "2027-05-13T12:00:00Z")) == [
+  pair = with_feast(modified(), "USD", "2027-06-01", through: "2027-06-30")
+  expect footer(ask(pair, "3W 1M", "2027-05-13T12:00:00Z")) == [
     "No 3W: no day of 2027-06 is open in every calendar",
     "No 1M: no day of 2027-06 is open in every calendar",
   ]
@@ -98,7 +90,8 @@ test "a term that would turn back onto spot rolls forward instead" {
 }
 
 test "a term shows the holidays that left it no day to turn back to" {
-  expect body(ask(with_feast("2027-05-28", "2027-05-28"), "2D", "2027-05-25T12:00:00Z")) == """
+  pair = with_feast(modified(), "USD", "2027-05-28")
+  expect body(ask(pair, "2D", "2027-05-25T12:00:00Z")) == """
     TERM  SETTLES         DAYS  STEP  ODD  CUTOFF     MOVED BY
     SPOT  Thu 2027-05-27     0     0       EUR 2d 2h
     2D    Tue 2027-06-01     5     5   +3  EUR 7d 2h  weekend; USD Feast (28 May); USD Memorial Day (31 May)

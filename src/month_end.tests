@@ -2,7 +2,7 @@
 import ./broken_dates { ask, body }
 import ./pair { Pair }
 import ./printed { cells_of }
-import ./samples { day, example_pair }
+import ./samples { day, example_pair, with_feast }
 
 // Spot is Friday 28 May, which only ends its month because Monday is a holiday.
 const before_memorial_day = "2027-05-26T12:00:00Z"
@@ -13,16 +13,6 @@ fn row(pair: Pair, term: Str, now: Str) -> List<Text> {
   lines = table.lines()
   cells = cells_of(lines[2], lines[0])
   [cells[1], cells[4], cells[6]]
-}
-
-// EUR is closed from `first` to the end of June too.
-fn with_feast_from(first: Str) -> Pair {
-  var pair = example_pair("EUR/USD")
-  pair.base.calendar.holidays.edit_value(holidays => {
-    for date in day(first).through(day("2027-06-30")) { holidays[date] = "Feast" }
-  })
-
-  pair
 }
 
 test "a term that rolls to its month's end anyway names the holiday that it passed" {
@@ -41,7 +31,8 @@ test "a passed holiday is left out if spot needed none to end its month" {
 }
 
 test "a term that turns back anyway names only its own month's holidays" {
-  expect row(with_feast_from("2027-06-28"), "1M", before_memorial_day) == [
+  pair = with_feast(example_pair("EUR/USD"), "EUR", "2027-06-28", through: "2027-06-30")
+  expect row(pair, "1M", before_memorial_day) == [
     "Fri 2027-06-25",
     "-3",
     "month end; weekend; EUR Feast (28 Jun); EUR Feast (29 Jun); EUR Feast (30 Jun)",
@@ -49,12 +40,13 @@ test "a term that turns back anyway names only its own month's holidays" {
 }
 
 test "a term that holidays bring back to its plain date names none" {
-  expect row(with_feast_from("2027-06-29"), "1M", before_memorial_day)
-    == ["Mon 2027-06-28", "", "month end"]
+  pair = with_feast(example_pair("EUR/USD"), "EUR", "2027-06-29", through: "2027-06-30")
+  expect row(pair, "1M", before_memorial_day) == ["Mon 2027-06-28", "", "month end"]
 }
 
 test "a term that would have left its month, or had no date, names both months' holidays" {
-  var pair = Pair { ..with_feast_from("2027-06-28"), month_roll: :following }
+  var pair = with_feast(example_pair("EUR/USD"), "EUR", "2027-06-28", through: "2027-06-30")
+  pair.month_roll = :following
   pair.base.calendar.covers.last = day(each("2028-12-31", "2027-06-30"))
   expect row(pair, "1M", before_memorial_day) == [
     "Fri 2027-06-25",

@@ -52,3 +52,15 @@ pub fn example_pair(name: Str) -> Pair {
   supplied = desk.parse(example_desk) catch e { panic("the example desk is refused: {e}") }
   supplied.pairs.get(name) else panic("the example desk has a test's pair")
 }
+
+// Gives one of the pair's currencies a holiday named Feast on `date`, or on each day from then
+// through a later one.
+pub fn with_feast(take pair: Pair, currency: Str, date: Str, through: Str? = none) -> Pair {
+  edit own = if pair.base.calendar.name == currency { pair.base } else { pair.quote }
+  expect own.calendar.name == currency
+  own.calendar.holidays.edit_value(holidays => {
+    for each in day(date).through(day(through else date)) { holidays[each] = "Feast" }
+  })
+
+  pair
+}
