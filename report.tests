@@ -1,3 +1,4 @@
+import ./src/pages { date_and_reasons }
 import ./src/pair { Pair }
 import ./src/samples { daily, eur_usd, example_pair, moment, with_feast }
 
@@ -52,24 +53,21 @@ test "a name can't put an escape on the terminal" {
   expect not text(ladder.build(pair, [:months(24)], moment("2027-01-07T12:00:00Z"))).has(0x1b)
 }
 
-// Spot's SETTLES, ODD and MOVED BY, for a deal on Friday 11 June 2027.
-fn fridays_spot(pair: Pair) -> List<Text> {
-  row = ladder.build(pair, [], moment("2027-06-11T12:00:00Z")).rows[0]
-  [cell(row, :date), cell(row, :odd), cell(row, :moved_by)]
-}
+const friday = "2027-06-11T12:00:00Z"
 
 test "spot says weekend when the other currency's weekend hides a holiday" {
   var pair = example_pair("EUR/USD")
   pair.base.calendar.weekend = [:fri]
   pair = with_feast(pair, "EUR", "2027-06-12")
-  expect fridays_spot(pair) == ["Mon 2027-06-14", "+1", "weekend"]
+  expect date_and_reasons(pair, "SPOT", friday) == ["Mon 2027-06-14", "+1", "weekend"]
 }
 
 test "spot says weekend when the holiday that it shows wouldn't be reached without one" {
   var pair = example_pair("EUR/USD")
   pair.base.calendar.weekend = [:fri]
   pair = with_feast(pair, "EUR", "2027-06-13", through: "2027-06-14")
-  expect fridays_spot(pair) == ["Tue 2027-06-15", "+2", "weekend; EUR Feast (14 Jun)"]
+  expect date_and_reasons(pair, "SPOT", friday)
+    == ["Tue 2027-06-15", "+2", "weekend; EUR Feast (14 Jun)"]
 }
 
 test "spot says weekend for a calendar that only has to be open" {
@@ -77,7 +75,7 @@ test "spot says weekend for a calendar that only has to be open" {
   pair.base.calendar.weekend = []
   pair.quote.calendar.weekend = []
   pair = with_feast(pair, "EUR", "2027-06-13")
-  expect fridays_spot(pair) == ["Mon 2027-06-14", "+1", "weekend"]
+  expect date_and_reasons(pair, "SPOT", friday) == ["Mon 2027-06-14", "+1", "weekend"]
 }
 
 // The CUTOFF of a term that's before spot, and then spot's, at a time in UTC on 8 June 2027.

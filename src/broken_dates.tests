@@ -1,26 +1,8 @@
 // Value dates, months and IMM dates, as a trader sees them on the example desk.
-import ../ladder { Ladder }
+import ../ladder
+import ./pages { ask, body, dates, footer, page_of }
 import ./pair { Pair, Roll }
-import ../report
 import ./samples { daily, day, eur_usd, example_pair, moment, with_feast }
-import ./term { Term }
-
-pub fn ask(pair: Pair, words: Str, now: Str) -> Ladder {
-  terms = words.words().map(word => Term.read(word) else panic("a test's term is valid"))
-  ladder.build(pair, terms, moment(now))
-}
-
-pub fn dates(built: Ladder) -> List<Text> {
-  built.rows.map(row => "{row.term} {row.settlement.date}")
-}
-
-// The printed lines below the heading, from the column names on.
-pub fn body(built: Ladder) -> Text { report.text(built).lines()[4..].join("\n") }
-
-// The printed lines below `Days from first to last`.
-pub fn footer(built: Ladder) -> List<Text> {
-  report.text(built).lines()[built.rows.size + 7..].map(line => "{line}")
-}
 
 test "a value date settles on its day, before spot or after it, and appears once" {
   terms = "2027-06-16 2027-03-30 2027-06-30 2027-06-16"
@@ -40,7 +22,7 @@ test "a value date settles on its day, before spot or after it, and appears once
 
 test "a closed TOD has the same reason as a closed value date" {
   built = ask(example_pair("EUR/USD"), "TOD 2027-03-29", "2027-03-26T14:20:00Z")
-  expect report.text(built).lines()[2] == "Same-day payment: none, banks are closed"
+  expect page_of(built).same_day == "Same-day payment: none, banks are closed"
   expect footer(built) == [
     "No TOD: banks are closed for EUR Good Friday (previous none, next 2027-03-30)",
     "No 2027-03-29: banks are closed for EUR Easter Monday (previous none, next 2027-03-30)",
@@ -159,7 +141,7 @@ test "a closed IMM date that would roll to spot isn't IMM1" {
 test "spot names a date that TOM shares, and whole years count as far as they're covered" {
   var pair = example_pair("USD/CAD")
   built = ask(pair, "2027-06-09 2027-06-08 2028-09-15", "2027-06-08T19:30:00Z")
-  expect body(built).lines()[1] == "2027-06-08  Tue 2027-06-08    -1     0       CAD MISSED"
+  expect page_of(built).rows[0] == "2027-06-08  Tue 2027-06-08    -1     0       CAD MISSED"
   expect footer(built)
     == ["2027-06-08 is on TOD", "2027-06-09 is on SPOT", "2028-09-15 is day 98 after 1Y"]
 

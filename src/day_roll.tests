@@ -1,6 +1,6 @@
 // Terms in days and weeks under modified following, as a trader sees them on the example desk.
-import ./broken_dates { ask, body, dates, footer }
 import ./calendar { Period }
+import ./pages { ask, body, dates, footer }
 import ./pair { Pair, Roll }
 import ./samples { day, example_pair, with_feast }
 

@@ -1,38 +1,28 @@
 // The reasons that a trader sees for a term in months, when spot is the end of its month.
-import ./broken_dates { ask, body }
-import ./pair { Pair }
-import ./printed { cells_of }
+import ./pages { date_and_reasons }
 import ./samples { day, example_pair, with_feast }
 
 // Spot is Friday 28 May, which only ends its month because Monday is a holiday.
 const before_memorial_day = "2027-05-26T12:00:00Z"
 
-// The term's SETTLES, ODD and MOVED BY.
-fn row(pair: Pair, term: Str, now: Str) -> List<Text> {
-  table = body(ask(pair, term, now))
-  lines = table.lines()
-  cells = cells_of(lines[2], lines[0])
-  [cells[1], cells[4], cells[6]]
-}
-
 test "a term that rolls to its month's end anyway names the holiday that it passed" {
-  expect row(example_pair("GBP/USD"), "3M", before_memorial_day)
+  expect date_and_reasons(example_pair("GBP/USD"), "3M", before_memorial_day)
     == ["Tue 2027-08-31", "+3", "month end; weekend; GBP Summer Bank Holiday (30 Aug)"]
 }
 
 test "a term that end_of_month moved names the holiday that made spot the end of its month" {
-  expect row(example_pair("EUR/USD"), "3M", before_memorial_day)
+  expect date_and_reasons(example_pair("EUR/USD"), "3M", before_memorial_day)
     == ["Tue 2027-08-31", "+3", "month end; weekend; USD Memorial Day (31 May)"]
 }
 
 test "a passed holiday is left out if spot needed none to end its month" {
-  expect row(example_pair("GBP/USD"), "7M", "2027-01-27T12:00:00Z")
+  expect date_and_reasons(example_pair("GBP/USD"), "7M", "2027-01-27T12:00:00Z")
     == ["Tue 2027-08-31", "+2", "month end; weekend"]
 }
 
 test "a term that turns back anyway names only its own month's holidays" {
   pair = with_feast(example_pair("EUR/USD"), "EUR", "2027-06-28", through: "2027-06-30")
-  expect row(pair, "1M", before_memorial_day) == [
+  expect date_and_reasons(pair, "1M", before_memorial_day) == [
     "Fri 2027-06-25",
     "-3",
     "month end; weekend; EUR Feast (28 Jun); EUR Feast (29 Jun); EUR Feast (30 Jun)",
@@ -41,14 +31,14 @@ test "a term that turns back anyway names only its own month's holidays" {
 
 test "a term that holidays bring back to its plain date names none" {
   pair = with_feast(example_pair("EUR/USD"), "EUR", "2027-06-29", through: "2027-06-30")
-  expect row(pair, "1M", before_memorial_day) == ["Mon 2027-06-28", "", "month end"]
+  expect date_and_reasons(pair, "1M", before_memorial_day) == ["Mon 2027-06-28", "", "month end"]
 }
 
 test "a term that would have left its month, or had no date, names both months' holidays" {
   var pair = with_feast(example_pair("EUR/USD"), "EUR", "2027-06-28", through: "2027-06-30")
   pair.month_roll = :following
   pair.base.calendar.covers.last = day(each("2028-12-31", "2027-06-30"))
-  expect row(pair, "1M", before_memorial_day) == [
+  expect date_and_reasons(pair, "1M", before_memorial_day) == [
     "Fri 2027-06-25",
     "-3",
     "month end; weekend; USD Memorial Day (31 May); "

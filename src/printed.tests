@@ -4,15 +4,14 @@ import ./calendar { Closure }
 import ./cutoff { Cutoff }
 import ./deals
 import ../ladder { Ladder, Row }
-import ../report
+import ./pages { Page, page_of }
 import ./term { Term }
 
-// The ladder of one of the deals, and the lines that it prints as.
-fn printed(seed: Int) -> (Ladder, List<Text>)? {
+// The ladder of one of the deals, and the page that it prints as.
+fn printed(seed: Int) -> (Ladder, Page)? {
   deal = deals.draw(seed)
   built = ladder.build(deal.pair, deal.terms, deal.now) catch :not_covered(_, _) { return none }
-  lines: List<Text> = report.text(built).lines().map(line => "{line}")
-  (built, lines)
+  (built, page_of(built))
 }
 
 // The part of `text` after `prefix`, which it has to begin with.
@@ -49,18 +48,6 @@ fn check_cutoffs(text: Str, row: Row, now: Moment) {
   if rest is some(second) and row.later_warning is some(later) { check_cutoff(second, later, now) }
 }
 
-// Cuts a line into its cells by where the headings stand, so each has to be under its own.
-pub fn cells_of(line: Str, headings: Str) -> List<Text> {
-  [date, days, step, cutoff, moved_by] = ["SETTLES", "DAYS", "STEP", "CUTOFF", "MOVED BY"].map(
-    heading => headings.find_bytes(heading) else panic("there's no {heading} column")
-  ) else panic("there are five")
-
-  // A date is 14 characters long, and the counts are aligned on the right.
-  padded = line.pad_end(headings.size)
-  edges = [0, date, date + 14, days + 4, step + 4, cutoff, moved_by, padded.size]
-  List.filled_by(7, i => "{padded[edges[i]..edges[i + 1]].trim()}")
-}
-
 // A reader takes a holiday with no year to be in the year of the date beside it.
 fn read_holiday(text: Str, beside: Date) -> Closure? {
   (named, when) = text.cut_text(" (")
@@ -86,66 +73,64 @@ fn check_reasons(text: Str, row: Row) {
 }
 
 test "each line of the table reads back as its row" {
-  (built, lines) = printed(each(0..deals.count)) else return
+  (built, page) = printed(each(0..deals.count)) else return
   for i, row in built.rows {
-    cells = cells_of(lines[5 + i], lines[4])
+    cells = page.cells(page.rows[i])
     odd_days = time.days_between(row.settlement.unadjusted, row.settlement.date)
-    expect Term.read(cells[0]) == row.term
-    expect read_date(cells[1]) == row.settlement.date
-    expect cells[2].to_int() == row.days_from_spot
-    expect cells[3].to_int() == row.days_from_previous
-    expect cells[4].to_int() == if odd_days == 0 { none } else { some(odd_days) }
-    expect cells[4].is_empty() == (odd_days == 0) and cells[4].starts_with("+") == (odd_days > 0)
-    check_cutoffs(cells[5], row, built.as_of)
-    check_reasons(cells[6], row)
+    expect Term.read(cells.term) == row.term
+    expect read_date(cells.settles) == row.settlement.date
+    expect cells.days.to_int() == row.days_from_spot
+    expect cells.step.to_int() == row.days_from_previous
+    expect cells.odd.to_int() == if odd_days == 0 { none } else { some(odd_days) }
+    expect cells.odd.is_empty() == (odd_days == 0) and cells.odd.starts_with("+") == (odd_days > 0)
+    check_cutoffs(cells.cutoff, row, built.as_of)
+    check_reasons(cells.moved_by, row)
   }
 }
 
 // This goes by the pair's settings, and not by what the row holds.
 test "while there's time to pay, a row says SOON just when either currency's warning has begun" {
   seed = each(0..deals.count)
-  (built, lines) = printed(seed) else return
+  (built, page) = printed(seed) else return
   deal = deals.draw(seed)
   both = [deal.pair.base, deal.pair.quote]
   for i, row in built.rows {
     date = row.settlement.date
     has_time = both.all(each => deal.now < each.cutoff.on(date))
     has_begun = both.any(each => deal.now >= each.cutoff.on(date) - each.warning)
-    expect lines[5 + i].contains("SOON") == (has_time and has_begun)
+    expect page.rows[i].contains("SOON") == (has_time and has_begun)
   }
 }
 
 test "a day that's offered is marked just when its own row says MISSED, with the same currency" {
   seed = each(0..deals.count)
-  (_, lines) = printed(seed) else return
+  (_, page) = printed(seed) else return
   deal = deals.draw(seed)
-  for line in lines {
+  for line in page.footer {
     (_, some(offers)) = line.cut_text(" (previous ") else continue
     for offer in offers.trim_suffix(")").split_text(", next ") {
       if offer == "none" { continue }
       date = Date.parse(offer.cut(' ').0) else panic("`{offer}` doesn't begin with a date")
-      again = report.text(ladder.build(deal.pair, [:value_date(date)], deal.now))
-      page = again.lines()
-      own_row = page.first_where(each => each.starts_with("{date} ")) else panic("it has a row")
-      cutoff = cells_of(own_row, page[4])[5]
+      again = page_of(ladder.build(deal.pair, [:value_date(date)], deal.now))
+      cutoff = again.cells_for("{date}").cutoff
       expect offer == if cutoff.ends_with(" MISSED") { "{date} {cutoff}" } else { "{date}" }
     }
   }
 }
 
 test "the heading gives the ladder's time, trade date and rollover" {
-  (built, lines) = printed(each(0..deals.count)) else return
-  as_of = time.parse(past(lines[0], "{built.pair} at ").replace(" UTC", "Z"))
+  (built, page) = printed(each(0..deals.count)) else return
+  as_of = time.parse(past(page.title, "{built.pair} at ").replace(" UTC", "Z"))
   expect as_of == Moment.from_seconds(built.as_of.seconds())
 
-  (date, some(rest)) = past(lines[1], "Trade date ").cut(',') else panic("it has two parts")
+  (date, some(rest)) = past(page.trade_date, "Trade date ").cut(',') else panic("it has two parts")
   expect read_date(date) == built.trade_date
   check_duration(past(rest, " rolls in "), built.rolls_at - built.as_of)
 }
 
 test "the same-day line offers time only until the first cutoff" {
-  (built, lines) = printed(each(0..deals.count)) else return
-  (verdict, details) = past(lines[2], "Same-day payment: ").cut_text(" (")
+  (built, page) = printed(each(0..deals.count)) else return
+  (verdict, details) = past(page.same_day, "Same-day payment: ").cut_text(" (")
   both = built.same_day else {
     expect verdict == "none, banks are closed" and details is none
     return
@@ -162,15 +147,14 @@ test "the same-day line offers time only until the first cutoff" {
 }
 
 test "the printed steps add up to the printed span, and only places and reasons follow it" {
-  (built, lines) = printed(each(0..deals.count)) else return
-  end = 5 + built.rows.size
-  table = lines[5..end].map(line => cells_of(line, lines[4]))
-  dates = table.filter_map(cells => read_date(cells[1]))
-  span = past(lines[end + 1], "Days from first to last: ").to_int()
-  expect lines[end].is_empty()
-  expect span == table.filter_map(cells => cells[3].to_int()).sum()
+  (built, page) = printed(each(0..deals.count)) else return
+  table = page.rows.map(row => page.cells(row))
+  dates = table.filter_map(cells => read_date(cells.settles))
+  span = past(page.span, "Days from first to last: ").to_int()
+  expect page.rows.size == built.rows.size
+  expect span == table.filter_map(cells => cells.step.to_int()).sum()
   expect span == time.days_between(dates[0], dates[dates.size - 1])
 
   places = built.rows.filter_map(row => "{row.term} is {try row.placement}")
-  expect lines[end + 2..] == places + built.omitted.map(each => "No {each.term}: {each.reason}")
+  expect page.footer == places + built.omitted.map(each => "No {each.term}: {each.reason}")
 }

@@ -5,10 +5,13 @@ import ./calendar { Calendar, Closure, Period, Weekday }
 import ./daily_time { DailyTime }
 import ../desk
 import ./pair { Currency, Pair, Rollover }
+import ./term { Term }
 
 pub fn day(text: Str) -> Date { Date.parse(text) else panic("a test's date is valid") }
 
 pub fn moment(text: Str) -> Moment { time.parse(text) else panic("a test's time is valid") }
+
+pub fn term_of(word: Str) -> Term { Term.read(word) else panic("a test's term is valid") }
 
 pub fn daily(clock: Str, zone_name: Str) -> DailyTime {
   DailyTime {

@@ -1,8 +1,7 @@
-import ./samples { day, eur_usd }
+import ./samples { day, eur_usd, term_of }
 
 fn date_of(pair: Pair, trade_date: Str, word: Str) -> Text {
-  term = Term.read(word) else panic("a test's term is valid")
-  "{term.settle(pair, day(trade_date), spot.settle(pair, day(trade_date))).date}"
+  "{term_of(word).settle(pair, day(trade_date), spot.settle(pair, day(trade_date))).date}"
 }
 
 test "a term reads back from its text, in either case" (term: Term) {

@@ -29,7 +29,8 @@ awk 'BEGIN {
 
 # C1 and C2 are closed on the 2nd and 3rd of each month.
 awk '
-  $3 ~ /^[0-9]+-[0-9]+-[0-9]+$/ && NR > 5 {
+  /^TERM / { in_table = 1 }
+  in_table && $3 ~ /^[0-9]+-[0-9]+-[0-9]+$/ {
     rows++
     steps += $5
     if ($2 ~ /Sat|Sun/ || $3 ~ /-0[23]$/) closed++
@@ -44,7 +45,8 @@ sed 's|"C1/C2": {|&"day_roll": "modified_following", |' desk.json > modified.jso
 "$PROGRAM" modified.json C1/C2 $(seq -f '%gD' 11000) --at 2027-01-07T12:00:00Z > out
 
 awk '
-  $3 ~ /^[0-9]+-[0-9]+-[0-9]+$/ && NR > 5 {
+  /^TERM / { in_table = 1 }
+  in_table && $3 ~ /^[0-9]+-[0-9]+-[0-9]+$/ {
     rows++
     if ($2 ~ /Sat|Sun/ || $3 ~ /-0[23]$/) closed++
     if (substr($3, 9) - $6 < 1) left++

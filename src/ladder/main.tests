@@ -1,5 +1,6 @@
 // These tests run the real main on a simulated machine.
 import server/scenarios { CommandResult, run_command }
+import ../pages { read_page }
 
 const example: Str = embed "../../examples/desk.json"
 
@@ -42,10 +43,11 @@ test "prints the terms that are asked for" with scenarios {
 
 test "with no terms, it prints the standard ones" with scenarios {
   with_tool(() => {
-    lines = run_command("desk USD/CAD --at 2027-01-07T12:00:00Z").stdout
-      .lines()
-      .map(line => "{line.cut(' ').0}")
-    expect lines[4..].join(" ") == "TERM TOD TOM SPOT SN 1W 2W 3W 1M 2M 3M 4M 5M 6M 9M 1Y  Days"
+    page = read_page(run_command("desk USD/CAD --at 2027-01-07T12:00:00Z").stdout)
+    expect page.rows.map(row => page.cells(row).term).join(" ")
+      == "TOD TOM SPOT SN 1W 2W 3W 1M 2M 3M 4M 5M 6M 9M 1Y"
+    expect page.headings.starts_with("TERM ") and page.span.starts_with("Days ")
+    expect page.footer.is_empty()
   })
 }
 
@@ -68,11 +70,10 @@ test "a value date that can't settle is listed with its reason, and isn't an err
   with_tool(() => {
     terms = "2027-05-31 2027-03-28 2027-03-24 2028-12-31 2029-01-06"
     ended = run_command("desk EUR/GBP {terms} --at 2027-03-25T14:20:00Z")
-    lines = ended.stdout.lines()
-    expect ended.exit_code == 0 and lines[5].starts_with("SPOT ")
-    expect lines[6..].join("\n") == """
-
-      Days from first to last: 0
+    page = read_page(ended.stdout)
+    expect ended.exit_code == 0 and page.rows is [only] and only.starts_with("SPOT ")
+    expect page.span == "Days from first to last: 0"
+    expect page.footer.join("\n") == """
       No 2027-05-31: banks are closed for GBP Spring Bank Holiday, USD Memorial Day (previous 2027-05-28, next 2027-06-01)
       No 2027-03-28: banks are closed for the weekend (previous 2027-03-25, next 2027-03-30)
       No 2027-03-24: it's before the trade date
@@ -131,7 +132,8 @@ test "a cutoff's zone that isn't a place is a mistake, whichever pair is asked f
 
 test "a cutoff's zone may be UTC, or a place's old name" with scenarios {
   with_desk(example.replace("America/Toronto", each("Canada/Eastern", "UTC", "Etc/UTC")), () => {
-    expect run_command("desk USD/CAD TOD --at 2027-05-13T20:00:00Z").stdout.lines()[2]
+    ended = run_command("desk USD/CAD TOD --at 2027-05-13T20:00:00Z")
+    expect read_page(ended.stdout).same_day
       == "Same-day payment: too late (CAD MISSED, USD 1h 00m SOON)"
   })
 }
@@ -170,8 +172,8 @@ test "a rollover at midnight is a mistake without next_day" with scenarios {
 test "with next_day, a rollover at midnight is the end of the day" with scenarios {
   with_desk(example_with_midnight_rollover(`, "next_day": true`), () => {
     ended = run_command("desk EUR/USD SPOT --at 2027-05-13T12:00:00Z")
-    lines = ended.stdout.lines()
-    expect lines[1] == "Trade date Thu 2027-05-13, rolls in 16h 00m"
-    expect lines[5].starts_with("SPOT  Mon 2027-05-17 ")
+    page = read_page(ended.stdout)
+    expect page.trade_date == "Trade date Thu 2027-05-13, rolls in 16h 00m"
+    expect page.rows[0].starts_with("SPOT  Mon 2027-05-17 ")
   })
 }
