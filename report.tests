@@ -1,6 +1,5 @@
-import ./src/pages { date_and_reasons }
 import ./src/pair { Pair }
-import ./src/samples { daily, eur_usd, example_pair, moment, with_feast }
+import ./src/samples { daily, eur_usd, example_pair, moment }
 
 test "the table shows day counts, odd days, cutoffs and what moved each date" {
   pair = eur_usd(eur: ["2027-03-29"], usd: ["2027-05-31"])
@@ -51,31 +50,6 @@ test "a name can't put an escape on the terminal" {
   var pair = eur_usd()
   pair.base.calendar.name = "\u{1b}[2J"
   expect not text(ladder.build(pair, [:months(24)], moment("2027-01-07T12:00:00Z"))).has(0x1b)
-}
-
-const friday = "2027-06-11T12:00:00Z"
-
-test "spot says weekend when the other currency's weekend hides a holiday" {
-  var pair = example_pair("EUR/USD")
-  pair.base.calendar.weekend = [:fri]
-  pair = with_feast(pair, "EUR", "2027-06-12")
-  expect date_and_reasons(pair, "SPOT", friday) == ["Mon 2027-06-14", "+1", "weekend"]
-}
-
-test "spot says weekend when the holiday that it shows wouldn't be reached without one" {
-  var pair = example_pair("EUR/USD")
-  pair.base.calendar.weekend = [:fri]
-  pair = with_feast(pair, "EUR", "2027-06-13", through: "2027-06-14")
-  expect date_and_reasons(pair, "SPOT", friday)
-    == ["Tue 2027-06-15", "+2", "weekend; EUR Feast (14 Jun)"]
-}
-
-test "spot says weekend for a calendar that only has to be open" {
-  var pair = example_pair("EUR/GBP")
-  pair.base.calendar.weekend = []
-  pair.quote.calendar.weekend = []
-  pair = with_feast(pair, "EUR", "2027-06-13")
-  expect date_and_reasons(pair, "SPOT", friday) == ["Mon 2027-06-14", "+1", "weekend"]
 }
 
 // The CUTOFF of a term that's before spot, and then spot's, at a time in UTC on 8 June 2027.

@@ -1,9 +1,21 @@
 // The reasons that a trader sees for a term in months, when spot is the end of its month.
-import ./pages { date_and_reasons }
-import ./samples { day, example_pair, with_feast }
+import ./pages { ask, date_and_reasons }
+import ./samples { day, eur_usd, example_pair, holidays_in, with_feast }
 
 // Spot is Friday 28 May, which only ends its month because Monday is a holiday.
 const before_memorial_day = "2027-05-26T12:00:00Z"
+
+test "a holiday that made spot the end of its month is shown beside the terms that it moved" {
+  found = ask(eur_usd(eur: ["2027-06-30"]), "2M", "2027-06-25T12:00:00Z").rows[1].settlement
+  expect holidays_in(found.moved_by) == ["2027-06-30 EUR"]
+}
+
+test "a holiday that made spot the end of its month isn't shown beside a term that it didn't move" {
+  // 28 April is the last weekday of its month too.
+  found = ask(eur_usd(usd: ["2027-05-31"]), "11M", before_memorial_day).rows[1].settlement
+  expect found.date == day("2028-04-28")
+  expect holidays_in(found.moved_by).is_empty()
+}
 
 test "a term that rolls to its month's end anyway names the holiday that it passed" {
   expect date_and_reasons(example_pair("GBP/USD"), "3M", before_memorial_day)

@@ -1,4 +1,5 @@
-import ./samples { calendar_of, day, eur_usd, holidays_in, pair_of }
+import ./pages { date_and_reasons }
+import ./samples { calendar_of, day, eur_usd, example_pair, holidays_in, pair_of, with_feast }
 
 // The spot date, followed by the holidays that moved it.
 fn spot_of(pair: Pair, trade_date: Str) -> List<Text> {
@@ -73,4 +74,29 @@ test "spot doesn't show the other currency's weekend if its holidays are enough"
   pair = pair_of(eur, calendar_of("USD", [], [:sat]), (2, 1))
   expect settle(pair, day("2027-06-11")).moved_by
     == [Closure { date: day("2027-06-12"), calendar: "EUR", holiday: "EUR holiday" }]
+}
+
+const friday = "2027-06-11T12:00:00Z"
+
+test "spot says weekend when the other currency's weekend hides a holiday" {
+  var pair = example_pair("EUR/USD")
+  pair.base.calendar.weekend = [:fri]
+  pair = with_feast(pair, "EUR", "2027-06-12")
+  expect date_and_reasons(pair, "SPOT", friday) == ["Mon 2027-06-14", "+1", "weekend"]
+}
+
+test "spot says weekend when the holiday that it shows wouldn't be reached without one" {
+  var pair = example_pair("EUR/USD")
+  pair.base.calendar.weekend = [:fri]
+  pair = with_feast(pair, "EUR", "2027-06-13", through: "2027-06-14")
+  expect date_and_reasons(pair, "SPOT", friday)
+    == ["Tue 2027-06-15", "+2", "weekend; EUR Feast (14 Jun)"]
+}
+
+test "spot says weekend for a calendar that only has to be open" {
+  var pair = example_pair("EUR/GBP")
+  pair.base.calendar.weekend = []
+  pair.quote.calendar.weekend = []
+  pair = with_feast(pair, "EUR", "2027-06-13")
+  expect date_and_reasons(pair, "SPOT", friday) == ["Mon 2027-06-14", "+1", "weekend"]
 }

@@ -52,20 +52,6 @@ test "a holiday can make spot the end of its month" {
   expect date_of(eur_usd(eur: ["2027-06-30"]), "2027-06-25", "2M") == "2027-08-31"
 }
 
-test "a holiday that made spot the end of its month is shown beside the terms that it moved" {
-  pair = eur_usd(eur: ["2027-06-30"])
-  found = Term.months(2).settle(pair, day("2027-06-25"), spot.settle(pair, day("2027-06-25")))
-  expect samples.holidays_in(found.moved_by) == ["2027-06-30 EUR"]
-}
-
-test "a holiday that made spot the end of its month isn't shown beside a term that it didn't move" {
-  // Spot is Friday, May 28, and April 28 is the last weekday of its month too.
-  pair = eur_usd(usd: ["2027-05-31"])
-  found = Term.months(11).settle(pair, day("2027-05-26"), spot.settle(pair, day("2027-05-26")))
-  expect found.date == day("2028-04-28")
-  expect samples.holidays_in(found.moved_by).is_empty()
-}
-
 test "a day that the target month lacks becomes its last, and later terms don't drift" {
   // Spot is December 30.
   expect date_of(eur_usd(), "2027-12-28", "2M") == "2028-02-29"
