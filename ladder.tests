@@ -1,3 +1,4 @@
+import ./src/pages { ask }
 import ./src/samples {
   calendar_of, daily, day, eur_usd, example_pair, holidays_in, moment, pair_of,
 }
@@ -20,6 +21,19 @@ test "terms are put in order of date, once each, and spot is among them" {
   ]
   expect ladder.span() == 39
   expect ladder.rolls_at == moment("2027-01-07T22:00:00Z")
+}
+
+test "two spellings of a term share a row, and two terms of one length keep the order they came in" {
+  pair = example_pair("EUR/USD")
+  expect ask(pair, "12M 1y 1D sn 7D 1W", "2027-04-06T12:00:00Z").summary() == [
+    "SPOT 2027-04-08 0 0",
+    "SN 2027-04-09 1 1",
+    "7D 2027-04-15 7 6",
+    "1W 2027-04-15 7 0",
+    "1Y 2028-04-10 368 361",
+  ]
+  expect ask(pair, "1W 7D", "2027-04-06T12:00:00Z").summary()
+    == ["SPOT 2027-04-08 0 0", "1W 2027-04-15 7 7", "7D 2027-04-15 7 0"]
 }
 
 test "with no terms, the ladder is just spot" {

@@ -1,3 +1,5 @@
+import ./desk
+import ./src/pages { ask, page_of }
 import ./src/pair { Pair }
 import ./src/samples { daily, eur_usd, example_pair, moment }
 
@@ -78,4 +80,28 @@ test "tomorrow's row warns too, and in a tie the base currency comes first" {
   pair.quote.cutoff = daily("15:00", "Europe/London")
   pair.quote.warning = 1440m
   expect cutoffs_at(pair, :tomorrow, "16:00:00") == ["EUR 22h 00m, GBP 22h 00m SOON", "EUR 1d 22h"]
+}
+
+test "after the rollover, same-day payment is the next trade date's, though today's is still open" {
+  var pair = example_pair("USD/CAD")
+  pair.rollover.at = daily("12:00", "America/Toronto")
+  page = page_of(ask(pair, "TOD", "2027-05-13T19:20:00Z"))
+  expect page.trade_date == "Trade date Fri 2027-05-14, rolls in 20h 40m"
+  expect page.same_day == "Same-day payment: 1d 0h left (CAD 1d 0h, USD 1d 1h)"
+}
+
+test "a warning of no minutes never shows, and nor does the cutoff of a calendar in also_open" {
+  file = samples.example_desk
+    .replace(`"cutoff": {"time": "17:00"`, `"cutoff": {"time": "01:00"`)  // This is USD's.
+    .replace(`"Europe/Berlin"`, `"Europe/Berlin", "warn_minutes": 0`)
+  page = page_of(ask(desk.parse(file).pairs["EUR/GBP"], "TOD", "2027-05-13T13:59:59Z"))
+  expect page.same_day == "Same-day payment: 1s left (EUR 1s, GBP 1h 00m)"
+  expect page.cells_for("TOD").cutoff == "EUR 1s"
+}
+
+test "a pair that's built by hand may have a zone that isn't a place" {
+  var pair = example_pair("USD/CAD")
+  pair.quote.cutoff = daily("15:30", "EST")
+  expect page_of(ask(pair, "TOD", "2027-05-13T20:00:00Z")).same_day
+    == "Same-day payment: 30m left (CAD 30m SOON, USD 1h 00m SOON)"
 }

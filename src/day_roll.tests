@@ -1,6 +1,6 @@
 // Terms in days and weeks under modified following, as a trader sees them on the example desk.
 import ./calendar { Period }
-import ./pages { ask, body, dates, footer }
+import ./pages { ask, body, date_and_reasons, dates, footer }
 import ./pair { Pair, Roll }
 import ./samples { day, example_pair, with_feast }
 
@@ -98,6 +98,12 @@ test "a term shows the holidays that left it no day to turn back to" {
 
     Days from first to last: 5
     """
+}
+
+test "with no day_roll, a term shows no holiday from before its plain date" {
+  pair = with_feast(example_pair("EUR/USD"), "USD", "2027-05-28")
+  expect date_and_reasons(pair, "2D", "2027-05-25T12:00:00Z")
+    == ["Tue 2027-06-01", "+3", "weekend; USD Memorial Day (31 May)"]
 }
 
 test "a term may turn back as far as the day after spot" {

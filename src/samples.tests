@@ -49,7 +49,7 @@ pub fn eur_usd(eur: [Str] = [], usd: [Str] = []) -> Pair {
   pair_of(calendar_of("EUR", eur), calendar_of("USD", usd), (2, 1))
 }
 
-const example_desk: [u8] = embed "../examples/desk.json"
+pub const example_desk: Str = embed "../examples/desk.json"
 
 pub fn example_pair(name: Str) -> Pair {
   supplied = desk.parse(example_desk) catch e { panic("the example desk is refused: {e}") }

@@ -100,3 +100,10 @@ test "spot says weekend for a calendar that only has to be open" {
   pair = with_feast(pair, "EUR", "2027-06-13")
   expect date_and_reasons(pair, "SPOT", friday) == ["Mon 2027-06-14", "+1", "weekend"]
 }
+
+test "spot names a holiday on the other currency's weekend if it lengthened its own delay" {
+  var pair = with_feast(example_pair("EUR/USD"), "EUR", "2027-06-13")
+  pair.base.calendar.weekend = [:fri, :sat]
+  expect date_and_reasons(pair, "SPOT", "2027-06-10T12:00:00Z")
+    == ["Tue 2027-06-15", "+3", "weekend; EUR Feast (13 Jun)"]
+}

@@ -66,6 +66,13 @@ test "each refusal has its message and exit code" with scenarios {
   })
 }
 
+test "there's no ladder unless spot is covered, even for TOD and TOM" with scenarios {
+  with_tool(() => {
+    expect run_command("desk EUR/USD TOD TOM --at 2028-12-28T14:30:00Z")
+      == refusal(1, "no dates for EUR/USD: the EUR calendar doesn't cover 2029-01-01")
+  })
+}
+
 test "a value date that can't settle is listed with its reason, and isn't an error" with scenarios {
   with_tool(() => {
     terms = "2027-05-31 2027-03-28 2027-03-24 2028-12-31 2029-01-06"
