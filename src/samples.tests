@@ -67,3 +67,25 @@ pub fn with_feast(take pair: Pair, currency: Str, date: Str, through: Str? = non
 
   pair
 }
+
+// The pair with no holidays but these, which all have to be real.
+pub fn with_only(pair: Pair, holidays: [Closure]) -> Pair {
+  var bare = copy pair
+  keep_only(edit bare.base.calendar, holidays)
+  keep_only(edit bare.quote.calendar, holidays)
+  for edit other in bare.also_open { keep_only(edit other, holidays) }
+  bare
+}
+
+// Removes each holiday that isn't among `shown`.
+fn keep_only(edit calendar: Calendar, shown: [Closure]) {
+  var kept = Map<Date, Text>()
+  for closure in shown {
+    if closure.calendar == calendar.name and closure.holiday is some(name) {
+      expect calendar.holidays.get(closure.date) == name
+      kept[closure.date] = name
+    }
+  }
+
+  calendar.holidays = Frozen.of(kept)
+}
