@@ -8,6 +8,7 @@ import ./src/closed_day
 import ./src/cutoff { is_binding, is_earlier, is_later, is_warning_due }
 import ./src/daily_time
 import ./src/dates { is_on_a_date }
+import ./src/no_date
 import ./src/pair
 import ./src/placement { is_in_order, lists_standard_dates }
 import ./src/settlement
@@ -17,7 +18,7 @@ import ./src/trade_date { is_trade_date, rollover_of }
 
 // What a ladder is built from.
 pub type Calendar = calendar.Calendar
-pub type Count = term.Count
+pub type Count = dates.Count
 pub type Currency = pair.Currency
 pub type DailyTime = daily_time.DailyTime
 pub type DayRoll = pair.Roll
@@ -35,7 +36,7 @@ pub type ClosedDay = closed_day.ClosedDay
 pub type Closure = calendar.Closure
 pub type Cutoff = cutoff.Cutoff
 pub type MonthRule = settlement.MonthRule
-pub type NoDate = dates.NoDate
+pub type NoDate = no_date.NoDate
 pub type Placement = placement.Placement
 pub type Settlement = settlement.Settlement
 pub type StandardDate = placement.StandardDate

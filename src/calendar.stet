@@ -1,6 +1,7 @@
 // When banks are open, and the searches for a day on which several countries' banks all are.
 import time { Date }
-import ./dates { NoDate, days_left, next_day, previous_day }
+import ./dates { days_left, next_day, previous_day }
+import ./no_date { NoDate }
 
 pub table Weekday | number: Int {
   mon             | 1

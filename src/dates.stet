@@ -1,27 +1,10 @@
 // Date arithmetic that fails, instead of clamping, at the ends of the years 0 to 9999.
 import time { Date }
-import ./closed_day { ClosedDay }
+import ./no_date { NoDate }
 
-// Why a term has no settlement date.
-pub type NoDate =
-  | before_trade_date
-  | closed(ClosedDay)             // The term can only settle on this day.
-  | month_closed(time.YearMonth)  // The term can only settle in this month.
-  // The answer depends on holidays that weren't supplied.
-  | not_covered(calendar: Text, date: Date)
-  | out_of_range
-
-pub NoDate is Shown {
-  fn text(self) -> Text {
-    match self {
-      :before_trade_date => "it's before the trade date"
-      :closed(day) => "{day}"
-      :month_closed(month) => "no day of {month} is open in every calendar"
-      :not_covered(calendar, date) => "the {calendar} calendar doesn't cover {date}"
-      :out_of_range => "it needs a date outside the years 0 to 9999"
-    }
-  }
-}
+// How many days, weeks, months or IMM dates to go forward. The limit is the days in the years 0 to
+// 9999.
+pub type Count = Int where 1 <= it <= 3_652_424
 
 // Numbers the months, so that neighboring months differ by one.
 pub spec fn month_number(date: Date) -> Int { date.year * 12 + date.month }

@@ -1,7 +1,6 @@
 // IMM dates: the third Wednesdays of March, June, September and December.
 import time { Date }
-import ./dates { month_number }
-import ./term { Count }
+import ./dates { Count, month_number }
 
 const wednesday = 3
 

@@ -4,7 +4,8 @@ import ./calendar {
   Calendar, Closure, Period, accounts_for, all_know, all_open, closures, is_first_open, is_real,
   is_weekend_day_in,
 }
-import ./dates { NoDate, month_number }
+import ./dates { month_number }
+import ./no_date { NoDate }
 
 pub data Settlement {
   date: Date,

@@ -2,14 +2,12 @@
 import time { Date, YearMonth }
 import ./calendar { Period, can_settle, closures, is_any_weekend, is_weekend_day_in }
 import ./closed_day { ClosedDay }
-import ./dates { NoDate, add_days, add_months, month_number, next_day }
+import ./dates { Count, add_days, add_months, month_number, next_day }
 import ./imm
+import ./no_date { NoDate }
 import ./pair { Pair }
 import ./settlement { Settlement, following, is_last_open, is_later_in_month }
 import ./spot { explains_spot }
-
-// No term can be longer than the days in the years 0 to 9999.
-pub type Count = Int where 1 <= it <= 3_652_424
 
 pub type Term =
   | today
