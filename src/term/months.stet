@@ -1,0 +1,63 @@
+// Terms in months, which follow `month_roll` and `end_of_month`.
+part of term
+
+pub spec fn is_months_after(pair: Pair, spot: Date, count: Count, date: Date) -> Bool {
+  opaque
+  month_number(date) >= month_number(spot) + count
+    and (if must_stay_in_month(pair, spot) { month_number(date) == month_number(spot) + count })
+    and spot.plus_months(count) is some(target)
+    and is_rolled_from(pair, spot, target, date)
+}
+
+// Whether the pair's conventions demand that terms in months stay in their target month.
+pub spec fn must_stay_in_month(pair: Pair, spot: Date) -> Bool {
+  pair.month_roll == :modified_following or must_end_month(pair, spot)
+}
+
+pub spec fn must_end_month(pair: Pair, spot: Date) -> Bool {
+  pair.end_of_month and is_month_end(pair, spot)
+}
+
+// Whether a term in months that would end on `target` by the plain calendar moves to `date`. It
+// only turns back from the end of a month that the calendars cover, since a day that they don't
+// might be open.
+pub spec fn is_rolled_from(pair: Pair, spot: Date, target: Date, date: Date) -> Bool {
+  ends_month = is_month_end(pair, date) and pair.covers(date.year_month().last_day())
+  if must_end_month(pair, spot) { return ends_month }
+  is_first_open_after(pair, target, 0, date)
+    or (pair.month_roll == :modified_following and date < target and ends_month)
+}
+
+fn months_after(pair: Pair, spot: Date, count: Count) -> Settlement {
+  proved require pair.is_open(spot)
+  claim if succeeds {
+    pair.is_open(result.date) and is_months_after(pair, spot, count, result.date)
+  }
+
+  claim if succeeds {
+    spot.plus_months(count) == result.unadjusted
+      and names_month_rule(result, must_end_month(pair, spot))
+  }
+
+  claim if succeeds { shows_closures(result, pair, spot) }
+  claim never fails :before_trade_date | :closed(_)
+  claim if fails {
+    every day: Date {
+      not (pair.is_open(day) and is_months_after(pair, spot, count, day))
+    }
+  }
+
+  unadjusted = add_months(spot, count)
+  if pair.end_of_month and settlement.ends_month(pair.calendars(), spot) {
+    return explain_month_end(pair, spot, settlement.month_end(pair.calendars(), unadjusted))
+  }
+
+  by_month_roll(pair, unadjusted)
+}
+
+fn by_month_roll(pair: Pair, unadjusted: Date) -> Settlement {
+  match pair.month_roll {
+    :following => following(pair.calendars(), unadjusted)
+    :modified_following => settlement.modified_following(pair.calendars(), unadjusted)
+  }
+}
