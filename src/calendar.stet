@@ -1,6 +1,6 @@
 // When banks are open, and the searches for a day on which several countries' banks all are.
 import time { Date }
-import ./dates { days_left, next_day, previous_day }
+import ./dates { days_left, is_later_in_month, next_day, previous_day }
 import ./no_date { NoDate }
 
 pub table Weekday | number: Int {
@@ -67,6 +67,13 @@ pub spec fn none_open(calendars: [Calendar], period: Period) -> Bool {
 pub spec fn is_first_open(calendars: [Calendar], start: Date, date: Date) -> Bool {
   start <= date and all_open(calendars, date) and every day: Date {
     if start <= day < date { not all_open(calendars, day) }
+  }
+}
+
+// Whether `date` is the last day of its month that's open, as far as the calendars say.
+pub spec fn is_last_open(calendars: [Calendar], date: Date) -> Bool {
+  all_open(calendars, date) and every day: Date {
+    if is_later_in_month(date, day) { not all_open(calendars, day) }
   }
 }
 

@@ -9,6 +9,10 @@ pub type Count = Int where 1 <= it <= 3_652_424
 // Numbers the months, so that neighboring months differ by one.
 pub spec fn month_number(date: Date) -> Int { date.year * 12 + date.month }
 
+pub spec fn is_later_in_month(date: Date, day: Date) -> Bool {
+  day > date and month_number(day) == month_number(date)
+}
+
 // The days from `date` to the end of the year 9999, which no search can go past.
 pub spec fn days_left(date: Date) -> Int {
   time.days_between(date, Date { year: 9999, month: 12, day: 31 })

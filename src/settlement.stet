@@ -1,10 +1,10 @@
 // A settlement date with the reasons for it, and the conventions that move one off a closed day.
 import time { Date }
 import ./calendar {
-  Calendar, Closure, Period, accounts_for, all_know, all_open, closures, is_first_open, is_real,
-  is_weekend_day_in,
+  Calendar, Closure, Period, accounts_for, all_know, all_open, closures, is_first_open,
+  is_last_open, is_real, is_weekend_day_in,
 }
-import ./dates { month_number }
+import ./dates { is_later_in_month, month_number }
 import ./no_date { NoDate }
 
 pub data Settlement {
@@ -22,10 +22,6 @@ pub table MonthRule | label: Str {
 
 // How many days longer the term is than by the plain calendar. It's negative if it's shorter.
 pub fn Settlement.odd_days(self) -> Int { time.days_between(@unadjusted, @date) }
-
-pub spec fn is_later_in_month(date: Date, day: Date) -> Bool {
-  day > date and month_number(day) == month_number(date)
-}
 
 // Whether the date was moved past `day`. Under the end-of-month rule, the days after `spot` in its
 // own month count too, since one of them being open would have kept the rule from applying.
@@ -111,13 +107,6 @@ pub fn forced_forward(calendars: [Calendar], spot: Date, unadjusted: Date) -> Se
   Settlement { date, unadjusted, moved_by }
 }
 
-// Whether `date` is the last day in the month of `target` that's open in all the calendars.
-pub spec fn is_last_open(calendars: [Calendar], target: Date, date: Date) -> Bool {
-  month_number(date) == month_number(target) and all_open(calendars, date) and every day: Date {
-    if day > date and month_number(day) == month_number(target) { not all_open(calendars, day) }
-  }
-}
-
 // The "modified following" convention, which moves back instead if the next open day is in a later
 // month.
 pub fn modified_following(calendars: [Calendar], unadjusted: Date) -> Settlement {
@@ -137,7 +126,7 @@ pub fn modified_following(calendars: [Calendar], unadjusted: Date) -> Settlement
   claim if succeeds {
     is_first_open(calendars, unadjusted, result.date)
       or result.date < unadjusted
-        and is_last_open(calendars, unadjusted, result.date)
+        and is_last_open(calendars, result.date)
         and all_know(calendars, unadjusted.year_month().last_day())
   }
 
@@ -158,7 +147,8 @@ pub fn modified_following(calendars: [Calendar], unadjusted: Date) -> Settlement
 
 // The "end of month" convention, which settles on the month's last open day.
 pub fn month_end(calendars: [Calendar], unadjusted: Date) -> Settlement {
-  claim if succeeds { is_last_open(calendars, unadjusted, result.date) }
+  claim if succeeds { month_number(result.date) == month_number(unadjusted) }
+  claim if succeeds { is_last_open(calendars, result.date) }
   claim if succeeds {
     result.unadjusted == unadjusted and result.month_rule == :month_end
   }
@@ -185,7 +175,7 @@ pub fn month_end(calendars: [Calendar], unadjusted: Date) -> Settlement {
 
 // Whether no later day of the date's month is open.
 pub fn ends_month(calendars: [Calendar], date: Date) -> Bool {
-  claim if succeeds and all_open(calendars, date) { result == is_last_open(calendars, date, date) }
+  claim if succeeds and all_open(calendars, date) { result == is_last_open(calendars, date) }
   claim if fails and all_open(calendars, date) {
     not all_know(calendars, date.year_month().last_day())
   }

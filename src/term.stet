@@ -1,13 +1,13 @@
 // Terms such as TOM, 1W and 3M, and the date on which each one settles. This file has what all
 // terms share. Each kind has a part in term/, where its rules are beside its code.
 import time { Date, YearMonth }
-import ./calendar { Period, can_settle, closures, is_any_weekend, is_weekend_day_in }
+import ./calendar { Period, can_settle, closures, is_any_weekend, is_last_open, is_weekend_day_in }
 import ./closed_day { ClosedDay }
-import ./dates { Count, add_days, add_months, month_number, next_day }
+import ./dates { Count, add_days, add_months, is_later_in_month, month_number, next_day }
 import ./imm
 import ./no_date { NoDate }
 import ./pair { Pair }
-import ./settlement { Settlement, following, is_last_open, is_later_in_month }
+import ./settlement { Settlement, following }
 import ./spot { explains_spot }
 
 part term/text, term/named, term/days, term/months, term/month_end_reasons
@@ -47,13 +47,6 @@ pub fn Term.is_broken(self) -> Bool { self is :value_date(_) | :month_end(_) | :
 
 pub spec fn Term.is_forward(self) -> Bool { self is :days(_) | :weeks(_) | :months(_) | :imm(_) }
 
-// Whether no later day of the date's month is open, as far as the calendars say.
-pub spec fn is_month_end(pair: Pair, date: Date) -> Bool {
-  every day: Date {
-    if day > date and month_number(day) == month_number(date) { not pair.is_open(day) }
-  }
-}
-
 // Whether the term settles on `date`.
 pub spec fn Term.allows(self, pair: Pair, trade_date: Date, spot: Date, date: Date) -> Bool {
   pair.is_open(date) and match self {
@@ -66,7 +59,7 @@ pub spec fn Term.allows(self, pair: Pair, trade_date: Date, spot: Date, date: Da
     :value_date(named) => date == named and date >= trade_date
     :month_end(month) => date.year_month() == month
       and date >= trade_date
-      and is_month_end(pair, date)
+      and is_last_open(pair.required(), date)
       and pair.covers(month.last_day())
     :imm(count) => imm.nth_after(spot, count) is some(wednesday)
       and is_first_open_after(pair, wednesday, 0, date)

@@ -8,11 +8,11 @@ pub spec fn is_days_after(pair: Pair, spot: Date, days: Int, date: Date) -> Bool
   if pair.day_roll == :following { return is_first_open_after(pair, spot, days, date) }
 
   target = spot.plus_days(days) else return false
-  if month_number(target) == month_number(spot) and is_month_end(pair, spot) {
+  if month_number(target) == month_number(spot) and is_last_open(pair.required(), spot) {
     return is_first_open_after(pair, target, 0, date)
   }
 
-  ends_month = is_month_end(pair, date) and pair.covers(target.year_month().last_day())
+  ends_month = is_last_open(pair.required(), date) and pair.covers(target.year_month().last_day())
   month_number(date) == month_number(target)
     and (is_first_open_after(pair, target, 0, date) or (spot < date < target and ends_month))
 }

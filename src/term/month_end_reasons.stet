@@ -29,17 +29,13 @@ pub spec fn is_rolled_plainly(found: Settlement, pair: Pair) -> Bool {
     or (pair.month_roll == :modified_following and found.date < found.unadjusted)
 }
 
-// Whether `last` is on the last open day of its plain date's month, which is covered to its end.
-spec fn is_at_month_end(last: Settlement, pair: Pair) -> Bool {
-  last.month_rule == :month_end
-    and is_last_open(pair.required(), last.unadjusted, last.date)
-    and pair.covers(last.unadjusted.year_month().last_day())
-}
-
 // Chooses the closures to show for `last`, which is where the end-of-month rule sent a term.
 fn explain_month_end(pair: Pair, spot: Date, last: Settlement) -> Settlement {
   proved require pair.is_open(spot), pair.covers(last.unadjusted)
-  proved require is_at_month_end(last, pair), last.is_explained(pair.required(), none)
+  proved require last.month_rule == :month_end, is_last_open(pair.required(), last.date)
+  proved require month_number(last.date) == month_number(last.unadjusted)
+  proved require pair.covers(last.unadjusted.year_month().last_day()),
+    last.is_explained(pair.required(), none)
   claim result.date == last.date and result.unadjusted == last.unadjusted
   claim result.month_rule == :month_end and shows_closures(result, pair, spot)
 
@@ -61,7 +57,9 @@ fn explain_month_end(pair: Pair, spot: Date, last: Settlement) -> Settlement {
 
 // Gives `last` the closures that it would have by `month_roll` alone, if that's the same date.
 fn explain_by_roll(pair: Pair, last: Settlement) -> Settlement? {
-  proved require is_at_month_end(last, pair), pair.covers(last.unadjusted)
+  proved require last.month_rule == :month_end, is_last_open(pair.required(), last.date)
+  proved require month_number(last.date) == month_number(last.unadjusted)
+  proved require pair.covers(last.unadjusted.year_month().last_day()), pair.covers(last.unadjusted)
   claim (result is not none) == is_rolled_plainly(last, pair)
   claim if result is some(found) {
     found.date == last.date

@@ -15,14 +15,14 @@ pub spec fn must_stay_in_month(pair: Pair, spot: Date) -> Bool {
 }
 
 pub spec fn must_end_month(pair: Pair, spot: Date) -> Bool {
-  pair.end_of_month and is_month_end(pair, spot)
+  pair.end_of_month and is_last_open(pair.required(), spot)
 }
 
 // Whether a term in months that would end on `target` by the plain calendar moves to `date`. It
 // only turns back from the end of a month that the calendars cover, since a day that they don't
 // might be open.
 pub spec fn is_rolled_from(pair: Pair, spot: Date, target: Date, date: Date) -> Bool {
-  ends_month = is_month_end(pair, date) and pair.covers(date.year_month().last_day())
+  ends_month = is_last_open(pair.required(), date) and pair.covers(date.year_month().last_day())
   if must_end_month(pair, spot) { return ends_month }
   is_first_open_after(pair, target, 0, date)
     or (pair.month_roll == :modified_following and date < target and ends_month)

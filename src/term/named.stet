@@ -22,10 +22,9 @@ pub spec fn Term.is_past(self, pair: Pair, trade_date: Date) -> Bool {
   if self is :value_date(date) { return date < trade_date }
   :month_end(month) = self else return false
   month.last_day() < trade_date
-    or (month == trade_date.year_month()
-      and pair.covers(month.last_day())
-      and not pair.is_open(trade_date)
-      and is_month_end(pair, trade_date))
+    or (month == trade_date.year_month() and pair.covers(month.last_day()) and every day: Date {
+      if trade_date <= day <= month.last_day() { not pair.is_open(day) }
+    })
 }
 
 // The one day that the term can settle on, if it's the trade date or a date that the trader named.
