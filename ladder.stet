@@ -12,7 +12,7 @@ import ./src/no_date
 import ./src/pair
 import ./src/placement { is_in_order, lists_standard_dates }
 import ./src/settlement
-import ./src/spot { could_be_spot, explains_spot, is_spot }
+import ./src/spot { could_be_spot, has_spot_reasons, is_spot }
 import ./src/term
 import ./src/trade_date { is_trade_date, rollover_of }
 
@@ -170,7 +170,7 @@ pub fn build(pair: Pair, terms: [Term], now: Moment) -> Ladder fails NoDate {
 
   claim if succeeds {
     every row in result.rows {
-      row.term.is_explained_by(row.settlement, pair, result.trade_date, result.spot_date)
+      row.term.has_true_reasons(row.settlement, pair, result.trade_date, result.spot_date)
     }
   }
 
@@ -279,7 +279,7 @@ fn settle_all(
   spot: Settlement,
   now: Moment,
 ) -> (List<Dated>, List<Omission>) {
-  proved require pair.covers(today), pair.is_open(spot.date), explains_spot(spot, pair, today)
+  proved require pair.covers(today), pair.is_open(spot.date), has_spot_reasons(spot, pair, today)
   claim every term: Term {
     result.0.count(each => each.term == term) + result.1.count(each => each.term == term)
       == terms.count_of(term)
@@ -294,7 +294,7 @@ fn settle_all(
   }
 
   claim every each in result.0 {
-    each.term.is_explained_by(each.settlement, pair, today, spot.date)
+    each.term.has_true_reasons(each.settlement, pair, today, spot.date)
   }
 
   claim if terms.has(:spot) {

@@ -32,7 +32,7 @@ fn offer_text(offered: Date?, mark: Cutoff?) -> Text {
 }
 
 // Whether `closures` has all that closes the date, and nothing else.
-pub spec fn ClosedDay.is_explained(self, pair: Pair) -> Bool {
+pub spec fn ClosedDay.has_true_closures(self, pair: Pair) -> Bool {
   accounts_for(@closures, pair.required(), @date)
     and every closure in @closures { closure.date == @date and is_real(closure, pair.required()) }
 }
@@ -64,7 +64,7 @@ pub spec fn is_mark_for(mark: Cutoff?, offered: Date?, pair: Pair, now: Moment) 
 
 pub fn describe(pair: Pair, trade_date: Date, date: Date) -> ClosedDay {
   proved require trade_date <= date, pair.covers(date), not pair.is_open(date)
-  claim result.date == date and result.is_explained(pair)
+  claim result.date == date and result.has_true_closures(pair)
   claim result.offers_nearest(pair, trade_date)
 
   // A search only fails once it has run out of days that the calendars cover.

@@ -2,7 +2,7 @@
 import time { Date }
 import ./calendar {
   Calendar, Closure, Period, accounts_for, all_know, all_open, closures, is_first_open,
-  is_last_open, is_real, is_weekend_day_in,
+  is_last_open, is_real,
 }
 import ./dates { is_later_in_month, month_number }
 import ./no_date { NoDate }
@@ -23,43 +23,35 @@ pub table MonthRule | label: Str {
 // How many days longer the term is than by the plain calendar. It's negative if it's shorter.
 pub fn Settlement.odd_days(self) -> Int { time.days_between(@unadjusted, @date) }
 
-// Whether the date was moved past `day`. Under the end-of-month rule, the days after `spot` in its
-// own month count too, since one of them being open would have kept the rule from applying.
-pub spec fn Settlement.passed(self, day: Date, spot: Date?) -> Bool {
-  if @month_rule is none { return @unadjusted <= day < @date }
-  is_later_in_month(@date, day)
-    or (@month_rule == :month_end and spot is some(start) and is_later_in_month(start, day))
-}
-
-// Whether `moved_by` has every closure on the days that the date was moved past, and nothing else.
-pub spec fn Settlement.is_explained(self, calendars: [Calendar], spot: Date?) -> Bool {
-  opaque
-  (every closure in @moved_by { is_real(closure, calendars) and @passed(closure.date, spot) })
+// Whether `moved_by` has every closure on the chosen days, and nothing else.
+pub spec fn Settlement.lists(self, calendars: [Calendar], is_chosen: fn(Date) -> Bool) -> Bool {
+  (every closure in @moved_by { is_real(closure, calendars) and is_chosen(closure.date) })
     and every day: Date {
-      if @passed(day, spot) { accounts_for(@moved_by, calendars, day) }
+      if is_chosen(day) { accounts_for(@moved_by, calendars, day) }
     }
 }
 
-// Whether `moved_by` is what it would be if the date had only rolled there, forward or back.
-pub spec fn Settlement.is_explained_by_roll(self, calendars: [Calendar]) -> Bool {
-  month_rule: MonthRule? = if @date < @unadjusted { :kept_in_month } else { none }
-  Settlement { ..self, month_rule }.is_explained(calendars, none)
+// The days that a date was rolled forward over.
+pub spec fn Settlement.lists_days_passed(self, calendars: [Calendar]) -> Bool {
+  opaque
+  @lists(calendars, day => @unadjusted <= day < @date)
 }
 
-// Whether `moved_by` has the holidays between spot and the plain date, every closure from then to
-// the date, and nothing else.
-pub spec fn Settlement.is_explained_since(self, calendars: [Calendar], spot: Date) -> Bool {
+// The days whose being closed made a date the last open one of its month.
+pub spec fn Settlement.lists_rest_of_month(self, calendars: [Calendar]) -> Bool {
   opaque
-  (every closure in @moved_by {
-    is_real(closure, calendars)
-      and spot < closure.date < @date
-      and (closure.date >= @unadjusted or closure.holiday is not none)
-  })
-    and every day: Date {
-      if spot < day < @date and (day >= @unadjusted or not is_weekend_day_in(calendars, day)) {
-        accounts_for(@moved_by, calendars, day)
-      }
-    }
+  @lists(calendars, day => is_later_in_month(@date, day))
+}
+
+// Whether the month rule and the closures are those of a date that just rolled, forward or back.
+pub spec fn Settlement.has_roll_reasons(self, calendars: [Calendar]) -> Bool {
+  @lists_roll(calendars)
+    and if @date < @unadjusted { @month_rule == :kept_in_month } else { @month_rule is none }
+}
+
+// The days that make a date roll, whatever its month rule says.
+pub spec fn Settlement.lists_roll(self, calendars: [Calendar]) -> Bool {
+  if @date < @unadjusted { @lists_rest_of_month(calendars) } else { @lists_days_passed(calendars) }
 }
 
 // The "following" convention, which moves a closed day forward to the next open one.
@@ -69,10 +61,7 @@ pub fn following(calendars: [Calendar], unadjusted: Date) -> Settlement {
     result.unadjusted == unadjusted and result.month_rule is none
   }
 
-  claim if succeeds {
-    every spot: Date? { result.is_explained(calendars, spot) }
-  }
-
+  claim if succeeds { result.lists_days_passed(calendars) }
   claim never fails :before_trade_date | :closed(_)
   claim if fails and all_know(calendars, unadjusted) {
     every day: Date {
@@ -84,43 +73,12 @@ pub fn following(calendars: [Calendar], unadjusted: Date) -> Settlement {
   Settlement { date, unadjusted, moved_by: closures(calendars, unadjusted, date) }
 }
 
-// As `following`, for a term that has no open day after spot to turn back to. The holidays that
-// closed those days have moved it too.
-pub fn forced_forward(calendars: [Calendar], spot: Date, unadjusted: Date) -> Settlement {
-  proved require all_open(calendars, spot), spot < unadjusted
-  claim if succeeds { is_first_open(calendars, unadjusted, result.date) }
-  claim if succeeds {
-    result.unadjusted == unadjusted and result.month_rule is none
-  }
-
-  claim if succeeds { result.is_explained_since(calendars, spot) }
-  claim never fails :before_trade_date | :closed(_)
-  claim if fails and all_know(calendars, unadjusted) {
-    every day: Date {
-      if day >= unadjusted { not all_open(calendars, day) }
-    }
-  }
-
-  date = calendar.first_open_from(calendars, unadjusted)
-  moved_by = closures(calendars, spot, date)
-    .filter(closure => closure.date >= unadjusted or closure.holiday is not none)
-  Settlement { date, unadjusted, moved_by }
-}
-
 // The "modified following" convention, which moves back instead if the next open day is in a later
 // month.
 pub fn modified_following(calendars: [Calendar], unadjusted: Date) -> Settlement {
   claim if succeeds { month_number(result.date) == month_number(unadjusted) }
   claim if succeeds {
-    result.unadjusted == unadjusted and result.is_explained(calendars, none)
-  }
-
-  claim if succeeds {
-    if result.date < unadjusted {
-      result.month_rule == :kept_in_month
-    } else {
-      result.month_rule is none
-    }
+    result.unadjusted == unadjusted and result.has_roll_reasons(calendars)
   }
 
   claim if succeeds {
@@ -153,7 +111,7 @@ pub fn month_end(calendars: [Calendar], unadjusted: Date) -> Settlement {
     result.unadjusted == unadjusted and result.month_rule == :month_end
   }
 
-  claim if succeeds { result.is_explained(calendars, none) }
+  claim if succeeds { result.lists_rest_of_month(calendars) }
   claim if succeeds { all_know(calendars, unadjusted.year_month().last_day()) }
   claim never fails :before_trade_date | :closed(_)
   claim if fails and all_know(calendars, unadjusted.year_month().last_day()) {

@@ -62,7 +62,7 @@ pub spec fn held_up_spot(closure: Closure, pair: Pair, trade_date: Date, spot: D
 }
 
 // Whether what `spot` says of how it was moved is true.
-pub spec fn explains_spot(spot: Settlement, pair: Pair, trade_date: Date) -> Bool {
+pub spec fn has_spot_reasons(spot: Settlement, pair: Pair, trade_date: Date) -> Bool {
   opaque
   time.days_between(trade_date, spot.unadjusted) == max(pair.base.delay, pair.quote.delay)
     and spot.month_rule is none
@@ -73,7 +73,7 @@ pub spec fn explains_spot(spot: Settlement, pair: Pair, trade_date: Date) -> Boo
 // its delay in its own open days.
 pub fn settle(pair: Pair, trade_date: Date) -> Settlement {
   claim if succeeds { is_spot(pair, trade_date, result.date) }
-  claim if succeeds { explains_spot(result, pair, trade_date) }
+  claim if succeeds { has_spot_reasons(result, pair, trade_date) }
   claim if fails and pair.covers(trade_date) {
     every day: Date { not could_be_spot(pair, trade_date, day) }
   }
@@ -98,7 +98,7 @@ pub fn settle(pair: Pair, trade_date: Date) -> Settlement {
 
   prove every closure in base.skipped { held_up_spot(closure, pair, trade_date, rolled.date) }
   prove every closure in quote.skipped { held_up_spot(closure, pair, trade_date, rolled.date) }
-  prove rolled.is_explained(pair.required(), none)
+  prove rolled.lists_days_passed(pair.required())
   prove every closure in rolled.moved_by {
     is_real(closure, pair.required()) and ready <= closure.date < rolled.date
   }
@@ -218,9 +218,9 @@ fn with_needed_weekends(
   trade_date: Date,
   skipped: [Closure],
 ) -> Settlement {
-  proved require pair.is_open(spot.date), explains_spot(spot, pair, trade_date)
+  proved require pair.is_open(spot.date), has_spot_reasons(spot, pair, trade_date)
   proved require every closure in skipped { held_up_spot(closure, pair, trade_date, spot.date) }
-  claim result.date == spot.date and explains_spot(result, pair, trade_date)
+  claim result.date == spot.date and has_spot_reasons(result, pair, trade_date)
 
   if spot.moved_by.any(closure => closure.holiday is none) { return spot }
   if are_enough(spot.moved_by, pair, trade_date, spot.date) { return spot }

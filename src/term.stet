@@ -1,14 +1,19 @@
 // Terms such as TOM, 1W and 3M, and the date on which each one settles. This file has what all
 // terms share. Each kind has a part in term/, where its rules are beside its code.
 import time { Date, YearMonth }
-import ./calendar { Period, can_settle, closures, is_any_weekend, is_last_open, is_weekend_day_in }
+import ./calendar {
+  Calendar, Period, accounts_for, can_settle, closures, is_any_weekend, is_last_open, is_real,
+  is_weekend_day_in,
+}
 import ./closed_day { ClosedDay }
-import ./dates { Count, add_days, add_months, is_later_in_month, month_number, next_day }
+import ./dates {
+  Count, add_days, add_months, is_later_in_month, month_number, next_day, previous_day,
+}
 import ./imm
 import ./no_date { NoDate }
 import ./pair { Pair }
 import ./settlement { Settlement, following }
-import ./spot { explains_spot }
+import ./spot { has_spot_reasons }
 
 part term/text, term/named, term/days, term/months, term/month_end_reasons
 
@@ -77,7 +82,7 @@ pub spec fn is_first_open_after(pair: Pair, start: Date, days: Int, date: Date) 
   }
 }
 
-// Whether the term would end on `date` by the plain calendar. Spot has `explains_spot` instead.
+// Whether the term would end on `date` by the plain calendar. Spot has `has_spot_reasons` instead.
 pub spec fn Term.plainly_ends(self, trade_date: Date, spot: Date, date: Date) -> Bool {
   match self {
     :today => date == trade_date
@@ -92,32 +97,22 @@ pub spec fn Term.plainly_ends(self, trade_date: Date, spot: Date, date: Date) ->
   }
 }
 
-// Whether what `found` says of how the term's date was moved is true.
-pub spec fn Term.is_explained_by(
+// Whether `found` has the term's plain date, and just the month rule and closures that moved it.
+pub spec fn Term.has_true_reasons(
   self,
   found: Settlement,
   pair: Pair,
   trade_date: Date,
   spot: Date,
 ) -> Bool {
-  if self == :spot { return explains_spot(found, pair, trade_date) }
-  if not @plainly_ends(trade_date, spot, found.unadjusted) { return false }
-  if self is :month_end(_) {
-    return found.month_rule == :month_end and found.is_explained(pair.required(), none)
-  }
+  if self != :spot and not @plainly_ends(trade_date, spot, found.unadjusted) { return false }
 
-  if self is :days(_) | :weeks(_) { return explains_days(found, pair, spot) }
-
-  names_month_rule(found, self is :months(_) and must_end_month(pair, spot))
-    and shows_closures(found, pair, spot)
-}
-
-pub spec fn names_month_rule(found: Settlement, is_end_to_end: Bool) -> Bool {
-  if is_end_to_end { return found.month_rule == :month_end }
-  if found.date < found.unadjusted {
-    found.month_rule == :kept_in_month
-  } else {
-    found.month_rule is none
+  match self {
+    :spot => has_spot_reasons(found, pair, trade_date)
+    :today | :tomorrow | :value_date(_) | :imm(_) => found.has_roll_reasons(pair.required())
+    :days(_) | :weeks(_) => has_day_term_reasons(found, pair, spot)
+    :months(_) => has_month_term_reasons(found, pair, spot)
+    :month_end(_) => found.month_rule == :month_end and found.lists_rest_of_month(pair.required())
   }
 }
 
@@ -125,8 +120,8 @@ pub fn Term.settle(self, pair: Pair, trade_date: Date, spot: Settlement) -> Sett
     fails NoDate {
   proved require pair.is_open(spot.date)
   claim if succeeds { @allows(pair, trade_date, spot.date, result.date) }
-  claim if succeeds and explains_spot(spot, pair, trade_date) {
-    @is_explained_by(result, pair, trade_date, spot.date)
+  claim if succeeds and has_spot_reasons(spot, pair, trade_date) {
+    @has_true_reasons(result, pair, trade_date, spot.date)
   }
 
   claim if fails and pair.covers(trade_date) { @has_no_date(pair, trade_date, spot.date) }

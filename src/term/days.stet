@@ -17,14 +17,38 @@ pub spec fn is_days_after(pair: Pair, spot: Date, days: Int, date: Date) -> Bool
     and (is_first_open_after(pair, target, 0, date) or (spot < date < target and ends_month))
 }
 
-pub spec fn explains_days(found: Settlement, pair: Pair, spot: Date) -> Bool {
+// A term that left its month in spite of `day_roll` was also moved by the holidays that left it no
+// day to turn back to.
+pub spec fn has_day_term_reasons(found: Settlement, pair: Pair, spot: Date) -> Bool {
   opaque
-  if not names_month_rule(found, false) { return false }
   if pair.day_roll == :following or month_number(found.date) == month_number(found.unadjusted) {
-    return found.is_explained(pair.required(), none)
+    return found.has_roll_reasons(pair.required())
   }
 
-  found.is_explained_since(pair.required(), spot)
+  found.unadjusted <= found.date
+    and found.month_rule is none
+    and lists_holidays_since_spot(found, pair.required(), spot)
+}
+
+// Whether `moved_by` has the holidays between spot and the plain date, every closure from then to
+// the date, and nothing else.
+pub spec fn lists_holidays_since_spot(
+  found: Settlement,
+  calendars: [Calendar],
+  spot: Date,
+) -> Bool {
+  opaque
+  (every closure in found.moved_by {
+    is_real(closure, calendars)
+      and spot < closure.date < found.date
+      and (closure.date >= found.unadjusted or closure.holiday is not none)
+  })
+    and every day: Date {
+      if spot < day < found.date
+          and (day >= found.unadjusted or not is_weekend_day_in(calendars, day)) {
+        accounts_for(found.moved_by, calendars, day)
+      }
+    }
 }
 
 fn days_after(pair: Pair, spot: Date, days: Int) -> Settlement {
@@ -34,7 +58,7 @@ fn days_after(pair: Pair, spot: Date, days: Int) -> Settlement {
   }
 
   claim if succeeds { time.days_between(spot, result.unadjusted) == days }
-  claim if succeeds { explains_days(result, pair, spot) }
+  claim if succeeds { has_day_term_reasons(result, pair, spot) }
   claim never fails :before_trade_date | :closed(_)
   claim if fails {
     every day: Date {
@@ -50,7 +74,10 @@ fn days_after(pair: Pair, spot: Date, days: Int) -> Settlement {
   if in_month.date > spot { return in_month }
 
   // A forward can't settle on spot, so this one has to leave its month after all.
-  settlement.forced_forward(calendars, spot, unadjusted)
+  rolled = following(calendars, unadjusted)
+  since_spot = closures(calendars, spot, previous_day(unadjusted))
+    .filter(closure => closure.holiday is not none)
+  Settlement { ..rolled, moved_by: since_spot + rolled.moved_by }
 }
 
 // Whatever `day_roll` says, a term in days or weeks takes the first open day from its plain date if

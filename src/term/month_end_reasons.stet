@@ -1,17 +1,25 @@
 // Which closed days a term shows when `end_of_month` sends it to the end of its month.
 part of term
 
-// A date that the end-of-month rule changed has the closures that made spot the end of its month.
-// One that `month_roll` gives anyway has just that roll's closures if spot needed a holiday, and
-// otherwise may have spot's weekend or not.
-pub spec fn shows_closures(found: Settlement, pair: Pair, spot: Date) -> Bool {
+// A date that `end_of_month` changed has the closures that made spot the end of its month. One that
+// `month_roll` gives anyway has just that roll's closures if spot needed a holiday, and otherwise
+// may have spot's weekend or not.
+pub spec fn lists_month_end_closures(found: Settlement, pair: Pair, spot: Date) -> Bool {
   calendars = pair.required()
-  if found.month_rule != :month_end or not is_rolled_plainly(found, pair) {
-    return found.is_explained(calendars, spot)
-  }
+  if not is_rolled_plainly(found, pair) { return lists_rest_of_both_months(found, calendars, spot) }
+  if has_holiday_after(pair, spot) { return found.lists_roll(calendars) }
+  lists_rest_of_both_months(found, calendars, spot) or found.lists_rest_of_month(calendars)
+}
 
-  if has_holiday_after(pair, spot) { return found.is_explained_by_roll(calendars) }
-  found.is_explained(calendars, spot) or found.is_explained(calendars, none)
+// The days after spot in its own month count too, since one of them being open would have kept
+// `end_of_month` from applying.
+pub spec fn lists_rest_of_both_months(
+  found: Settlement,
+  calendars: [Calendar],
+  spot: Date,
+) -> Bool {
+  opaque
+  found.lists(calendars, day => is_later_in_month(spot, day) or is_later_in_month(found.date, day))
 }
 
 // Whether a holiday closes a later day of spot's month that's nobody's weekend.
@@ -35,9 +43,9 @@ fn explain_month_end(pair: Pair, spot: Date, last: Settlement) -> Settlement {
   proved require last.month_rule == :month_end, is_last_open(pair.required(), last.date)
   proved require month_number(last.date) == month_number(last.unadjusted)
   proved require pair.covers(last.unadjusted.year_month().last_day()),
-    last.is_explained(pair.required(), none)
+    last.lists_rest_of_month(pair.required())
   claim result.date == last.date and result.unadjusted == last.unadjusted
-  claim result.month_rule == :month_end and shows_closures(result, pair, spot)
+  claim result.month_rule == :month_end and lists_month_end_closures(result, pair, spot)
 
   calendars = pair.calendars()
   after_spot = closures(calendars, spot, spot.year_month().last_day())
@@ -51,7 +59,7 @@ fn explain_month_end(pair: Pair, spot: Date, last: Settlement) -> Settlement {
 
   // The closures that made spot the end of its own month have moved this date too.
   found = Settlement { ..last, moved_by: after_spot + last.moved_by }
-  prove found.is_explained(calendars, spot)
+  prove lists_rest_of_both_months(found, calendars, spot)
   found
 }
 
@@ -67,7 +75,7 @@ fn explain_by_roll(pair: Pair, last: Settlement) -> Settlement? {
       and found.month_rule == :month_end
   }
 
-  claim if result is some(found) { found.is_explained_by_roll(pair.required()) }
+  claim if result is some(found) { found.lists_roll(pair.required()) }
 
   // It fails if it rolls past the end of the calendars, which isn't the same date either.
   rolled = by_month_roll(pair, last.unadjusted) catch _ { return none }
@@ -117,6 +125,6 @@ pub proof fn blames_spot_fairly(
   spot: Date,
 ) {
   require term.allows(pair, trade_date, spot, found.date)
-  require term.is_explained_by(found, pair, trade_date, spot)
+  require term.has_true_reasons(found, pair, trade_date, spot)
   claim not term.blames_spot_needlessly(found, pair, trade_date, spot)
 }

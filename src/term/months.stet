@@ -28,18 +28,19 @@ pub spec fn is_rolled_from(pair: Pair, spot: Date, target: Date, date: Date) -> 
     or (pair.month_roll == :modified_following and date < target and ends_month)
 }
 
+pub spec fn has_month_term_reasons(found: Settlement, pair: Pair, spot: Date) -> Bool {
+  if not must_end_month(pair, spot) { return found.has_roll_reasons(pair.required()) }
+  found.month_rule == :month_end and lists_month_end_closures(found, pair, spot)
+}
+
 fn months_after(pair: Pair, spot: Date, count: Count) -> Settlement {
   proved require pair.is_open(spot)
   claim if succeeds {
     pair.is_open(result.date) and is_months_after(pair, spot, count, result.date)
   }
 
-  claim if succeeds {
-    spot.plus_months(count) == result.unadjusted
-      and names_month_rule(result, must_end_month(pair, spot))
-  }
-
-  claim if succeeds { shows_closures(result, pair, spot) }
+  claim if succeeds { spot.plus_months(count) == result.unadjusted }
+  claim if succeeds { has_month_term_reasons(result, pair, spot) }
   claim never fails :before_trade_date | :closed(_)
   claim if fails {
     every day: Date {

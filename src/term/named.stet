@@ -10,7 +10,7 @@ pub spec fn Term.is_refused_for(self, reason: NoDate, pair: Pair, trade_date: Da
   if @fixed_day(trade_date) is some(date) and pair.covers(date) {
     return reason is :closed(day)
       and day.date == date
-      and day.is_explained(pair)
+      and day.has_true_closures(pair)
       and day.offers_nearest(pair, trade_date)
   }
 
@@ -72,7 +72,7 @@ fn at_end_of(pair: Pair, trade_date: Date, month: YearMonth) -> Settlement {
   claim if succeeds {
     every spot: Date {
       Term.month_end(month).allows(pair, trade_date, spot, result.date)
-        and Term.month_end(month).is_explained_by(result, pair, trade_date, spot)
+        and Term.month_end(month).has_true_reasons(result, pair, trade_date, spot)
     }
   }
 
