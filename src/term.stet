@@ -11,7 +11,7 @@ import ./dates {
 }
 import ./imm
 import ./no_date { NoDate }
-import ./pair { Pair }
+import ./pair { Pair, Roll }
 import ./settlement { Settlement, following }
 import ./spot { has_spot_reasons }
 

@@ -6,7 +6,7 @@ part of term
 // may have spot's weekend or not.
 pub spec fn lists_month_end_closures(found: Settlement, pair: Pair, spot: Date) -> Bool {
   calendars = pair.required()
-  if not is_rolled_plainly(found, pair) { return lists_rest_of_both_months(found, calendars, spot) }
+  if not is_same_by_roll(found, pair) { return lists_rest_of_both_months(found, calendars, spot) }
   if has_holiday_after(pair, spot) { return found.lists_roll(calendars) }
   lists_rest_of_both_months(found, calendars, spot) or found.lists_rest_of_month(calendars)
 }
@@ -32,70 +32,55 @@ pub spec fn has_holiday_after(pair: Pair, spot: Date) -> Bool {
   }
 }
 
-pub spec fn is_rolled_plainly(found: Settlement, pair: Pair) -> Bool {
+// Whether `month_roll` alone gives the same date as `found`, which is its month's last open day.
+pub spec fn is_same_by_roll(found: Settlement, pair: Pair) -> Bool {
   is_first_open_after(pair, found.unadjusted, 0, found.date)
     or (pair.month_roll == :modified_following and found.date < found.unadjusted)
 }
 
-// Chooses the closures to show for `last`, which is where the end-of-month rule sent a term.
+// Chooses the closures to show for `last`, which is where `end_of_month` sent a term. As a rule,
+// those that made spot the end of its own month have moved it too. They're only left out if
+// `month_roll` gives the same date.
 fn explain_month_end(pair: Pair, spot: Date, last: Settlement) -> Settlement {
-  proved require pair.is_open(spot), pair.covers(last.unadjusted)
-  proved require last.month_rule == :month_end, is_last_open(pair.required(), last.date)
-  proved require month_number(last.date) == month_number(last.unadjusted)
-  proved require pair.covers(last.unadjusted.year_month().last_day()),
-    last.lists_rest_of_month(pair.required())
-  claim result.date == last.date and result.unadjusted == last.unadjusted
-  claim result.month_rule == :month_end and lists_month_end_closures(result, pair, spot)
+  proved require pair.is_open(spot), pair.is_open(last.date), pair.covers(last.unadjusted)
+  proved require last.month_rule == :month_end, last.lists_rest_of_month(pair.required())
+  claim succeeds and result.date == last.date and result.unadjusted == last.unadjusted
+  claim succeeds and result.month_rule == :month_end
+  claim succeeds and lists_month_end_closures(result, pair, spot)
 
   calendars = pair.calendars()
   after_spot = closures(calendars, spot, spot.year_month().last_day())
   spot_needed_holiday = after_spot.any(closure => closure.holiday is not none)
   prove spot_needed_holiday == has_holiday_after(pair, spot)
-  if spot_needed_holiday {
-    if explain_by_roll(pair, last) is some(rolled) { return rolled }
-  } else if ends_month_anyway(pair, last) {
-    return last
+
+  if rolls_there_anyway(last, calendars, pair.month_roll) {
+    // Spot's holiday changed nothing, so it mustn't be named. The roll's closures take its place.
+    if spot_needed_holiday { return with_roll_closures(last, calendars) }
+
+    // Spot needed at most a weekend. Such a row omits any holidays that the roll passed, so it only
+    // drops that weekend if the term would have come here without them.
+    if weekdays_left_in_month(calendars, last.unadjusted) <= 1 { return last }
   }
 
-  // The closures that made spot the end of its own month have moved this date too.
   found = Settlement { ..last, moved_by: after_spot + last.moved_by }
   prove lists_rest_of_both_months(found, calendars, spot)
   found
 }
 
-// Gives `last` the closures that it would have by `month_roll` alone, if that's the same date.
-fn explain_by_roll(pair: Pair, last: Settlement) -> Settlement? {
-  proved require last.month_rule == :month_end, is_last_open(pair.required(), last.date)
-  proved require month_number(last.date) == month_number(last.unadjusted)
-  proved require pair.covers(last.unadjusted.year_month().last_day()), pair.covers(last.unadjusted)
-  claim (result is not none) == is_rolled_plainly(last, pair)
-  claim if result is some(found) {
-    found.date == last.date
-      and found.unadjusted == last.unadjusted
-      and found.month_rule == :month_end
-  }
-
-  claim if result is some(found) { found.lists_roll(pair.required()) }
-
-  // It fails if it rolls past the end of the calendars, which isn't the same date either.
-  rolled = by_month_roll(pair, last.unadjusted) catch _ { return none }
-  if rolled.date == last.date { Settlement { ..rolled, month_rule: :month_end } } else { none }
+fn rolls_there_anyway(last: Settlement, calendars: [Calendar], month_roll: Roll) -> Bool {
+  if last.date < last.unadjusted { return month_roll == :modified_following }
+  calendar.first_open_from(calendars, last.unadjusted) == last.date
 }
 
-// Whether weekends alone leave the term at most one day of its month to roll to, and it doesn't
-// roll past that. It then takes its month's last open day without the end-of-month rule.
-fn ends_month_anyway(pair: Pair, last: Settlement) -> Bool {
-  proved require pair.is_open(last.date), month_number(last.date) == month_number(last.unadjusted)
-  claim if result { is_rolled_plainly(last, pair) }
+// A roll that turns back lists the rest of the month, as `last` does already.
+fn with_roll_closures(last: Settlement, calendars: [Calendar]) -> Settlement {
+  if last.date < last.unadjusted { return last }
+  Settlement { ..last, moved_by: closures(calendars, last.unadjusted, last.date) }
+}
 
-  calendars = pair.calendars()
-  weekdays = last.unadjusted.through(last.unadjusted.year_month().last_day())
-    .filter(day => not is_any_weekend(calendars, day))
-  prove every day: Date {
-    if last.unadjusted <= day <= last.date and pair.is_open(day) { weekdays.has(day) }
-  }
-
-  weekdays.size <= 1 and (pair.month_roll == :modified_following or last.date >= last.unadjusted)
+// How many days of its month, from `date` on, are nobody's weekend.
+fn weekdays_left_in_month(calendars: [Calendar], date: Date) -> Int {
+  date.through(date.year_month().last_day()).count(day => not is_any_weekend(calendars, day))
 }
 
 // Whether a term in months names a holiday of spot's month, though it has the same date without
