@@ -7,6 +7,8 @@ import ./dates { add_days, days_left, next_day }
 import ./pair { Currency, Pair, is_covered, is_working_day }
 import ./settlement { Settlement }
 
+part spot/reasons
+
 // How many days the calendar is open after `trade_date`, up to and including `date`.
 pub spec fn open_days(calendar: Calendar, trade_date: Date, date: Date) -> Int {
   decreases date.day_number() - trade_date.day_number()
@@ -34,40 +36,7 @@ pub spec fn is_spot(pair: Pair, trade_date: Date, date: Date) -> Bool {
   }
 }
 
-// Whether `closure` is one of the currency's own, on a day that so didn't count toward its delay.
-pub spec fn lengthened_delay(closure: Closure, currency: Currency, trade_date: Date) -> Bool {
-  is_closure_of(closure, currency.calendar)
-    and closure.date > trade_date
-    and not has_had_delay(currency, trade_date, closure.date)
-}
-
-// Whether `closure` is a weekend that comes once the longer delay has run in plain days.
-pub spec fn is_weekend_after_delay(closure: Closure, pair: Pair, trade_date: Date) -> Bool {
-  closure.holiday is none
-    and is_real(closure, pair.required())
-    and time.days_between(trade_date, closure.date) >= max(pair.base.delay, pair.quote.delay)
-}
-
-// Whether `closure` lengthened a currency's delay, is a weekend that spot was moved past, or closed
-// a day that spot could have been on.
-pub spec fn held_up_spot(closure: Closure, pair: Pair, trade_date: Date, spot: Date) -> Bool {
-  opaque
-  closure.date < spot
-    and (lengthened_delay(closure, pair.base, trade_date)
-      or lengthened_delay(closure, pair.quote, trade_date)
-      or is_weekend_after_delay(closure, pair, trade_date)
-      or (is_real(closure, pair.required())
-        and has_had_delay(pair.base, trade_date, closure.date)
-        and has_had_delay(pair.quote, trade_date, closure.date)))
-}
-
-// Whether what `spot` says of how it was moved is true.
-pub spec fn has_spot_reasons(spot: Settlement, pair: Pair, trade_date: Date) -> Bool {
-  opaque
-  time.days_between(trade_date, spot.unadjusted) == max(pair.base.delay, pair.quote.delay)
-    and spot.month_rule is none
-    and every closure in spot.moved_by { held_up_spot(closure, pair, trade_date, spot.date) }
-}
+pub spec fn longer_delay(pair: Pair) -> Int { max(pair.base.delay, pair.quote.delay) }
 
 // Spot is the first day that's open in all the pair's calendars, once each currency has counted off
 // its delay in its own open days.
@@ -89,47 +58,30 @@ pub fn settle(pair: Pair, trade_date: Date) -> Settlement {
     }
   }
 
-  calendars = pair.calendars()
-  rolled = settlement.following(calendars, ready)
+  date = calendar.first_open_from(pair.calendars(), ready)
 
   // The delay in plain days ends no later than spot, so it's in range.
-  prove time.days_between(trade_date, ready) >= max(pair.base.delay, pair.quote.delay)
-  prove trade_date.plus_days(max(pair.base.delay, pair.quote.delay)) is not none
+  prove trade_date.plus_days(longer_delay(pair)) is not none
+  unadjusted = add_days(trade_date, max(pair.base.delay, pair.quote.delay))
 
-  prove every closure in base.skipped { held_up_spot(closure, pair, trade_date, rolled.date) }
-  prove every closure in quote.skipped { held_up_spot(closure, pair, trade_date, rolled.date) }
-  prove rolled.lists_days_passed(pair.required())
-  prove every closure in rolled.moved_by {
-    is_real(closure, pair.required()) and ready <= closure.date < rolled.date
-  }
-
-  prove every closure in rolled.moved_by { held_up_spot(closure, pair, trade_date, rolled.date) }
-
-  earliest = max(base.ready_if_no_holidays, quote.ready_if_no_holidays)
-  in_delay = held_up_by(
-    base.without_idle_holidays(pair.base.calendar, calendars, earliest),
-    quote.without_idle_holidays(pair.quote.calendar, calendars, earliest),
-  )
-
-  found = Settlement {
-    date: rolled.date,
-    unadjusted: add_days(trade_date, max(pair.base.delay, pair.quote.delay)),
-    moved_by: in_delay + rolled.moved_by,
-  }
-
-  with_needed_weekends(found, pair, trade_date, base.skipped + quote.skipped)
+  search = Search { trade_date, base, quote, ready, unadjusted, spot: date }
+  Settlement { date, unadjusted, moved_by: search.reasons(pair) }
 }
 
-// The day on which one currency's delay ends, and the days that didn't count toward it.
-data Wait { ready: Date, ready_if_no_holidays: Date, skipped: List<Closure> }
+// One currency's delay. Only `ready` decides spot, and the rest is kept for its reasons.
+data Wait {
+  ready: Date,  // The day on which the delay ends.
+  ready_if_no_holidays: Date,
+  skipped: List<Closure>,  // The days that didn't count toward it.
+}
+
+spec fn Wait.is_true_of(self, currency: Currency, trade_date: Date) -> Bool {
+  (every day: Date { has_had_delay(currency, trade_date, day) == (day >= @ready) })
+    and every closure in @skipped { lengthened_delay(closure, currency, trade_date) }
+}
 
 fn count_delay(currency: Currency, trade_date: Date) -> Wait {
-  claim if succeeds {
-    every day: Date {
-      has_had_delay(currency, trade_date, day) == (day >= result.ready)
-    }
-  }
-
+  claim if succeeds { result.is_true_of(currency, trade_date) }
   claim if succeeds {
     result.ready.day_number() >= trade_date.day_number() + currency.delay
   }
@@ -179,70 +131,4 @@ proof fn open_days_never_fall(calendar: Calendar, trade_date: Date, earlier: Dat
   if earlier < later and later.plus_days(-1) is some(day_before) {
     open_days_never_fall(calendar, trade_date, earlier, day_before)
   }
-}
-
-// But for holidays, spot could be on any day from `earliest` that's nobody's weekend. A holiday is
-// idle unless it closed one of those days, or left its currency still waiting on one.
-fn Wait.without_idle_holidays(self, own: Calendar, calendars: [Calendar], earliest: Date) -> Wait {
-  claim every closure in result.skipped { @skipped.has(closure) }
-
-  last_missed = earliest.through(@ready)
-    .last_where(day => day < @ready and own.is_open(day) and not is_any_weekend(calendars, day))
-  skipped = @skipped.filter(
-    closure => closure.holiday is none
-      or (closure.date >= earliest and not is_any_weekend(calendars, closure.date))
-      or (last_missed is some(day) and closure.date < day)
-  )
-  Wait { ..self, skipped }
-}
-
-// Only the currency that's ready last holds up spot. In a tie, one currency's holidays made no
-// difference if the other took just as long without any.
-fn held_up_by(base: Wait, quote: Wait) -> List<Closure> {
-  claim every closure in result { base.skipped.has(closure) or quote.skipped.has(closure) }
-
-  if base.ready > quote.ready { return base.skipped }
-  if quote.ready > base.ready { return quote.skipped }
-  if not base.met_holiday() { return base.skipped }
-  if not quote.met_holiday() { return quote.skipped }
-  (base.skipped + quote.skipped).sorted_by(closure => closure.date)
-}
-
-fn Wait.met_holiday(self) -> Bool { @skipped.any(closure => closure.holiday is not none) }
-
-// A holiday may be idle only because of another calendar's weekend. So if spot shows just holidays,
-// and they aren't enough, this adds the weekends that either delay `skipped` or that spot passed.
-fn with_needed_weekends(
-  spot: Settlement,
-  pair: Pair,
-  trade_date: Date,
-  skipped: [Closure],
-) -> Settlement {
-  proved require pair.is_open(spot.date), has_spot_reasons(spot, pair, trade_date)
-  proved require every closure in skipped { held_up_spot(closure, pair, trade_date, spot.date) }
-  claim result.date == spot.date and has_spot_reasons(result, pair, trade_date)
-
-  if spot.moved_by.any(closure => closure.holiday is none) { return spot }
-  if are_enough(spot.moved_by, pair, trade_date, spot.date) { return spot }
-
-  early = skipped.filter(closure => closure.holiday is none and closure.date < spot.unadjusted)
-  passed = closures(pair.calendars(), spot.unadjusted, spot.date)
-    .filter(closure => closure.holiday is none)
-  prove every closure in passed { held_up_spot(closure, pair, trade_date, spot.date) }
-
-  moved_by = (spot.moved_by + early + passed).sorted_by(closure => closure.date)
-  Settlement { ..spot, moved_by }
-}
-
-// Whether these holidays would keep spot off every earlier day, if banks closed for nothing else.
-fn are_enough(holidays: [Closure], pair: Pair, trade_date: Date, spot: Date) -> Bool {
-  closed = Set.of(holidays.map(each => each.date))
-  last_open =
-    trade_date.through(spot).last_where(day => day < spot and not closed.has(day)) else return true
-
-  // A currency that's still waiting on the last open day is waiting on the earlier ones too.
-  [pair.base, pair.quote].any(currency => {
-    lost = holidays.count(each => each.calendar == currency.calendar.name and each.date < last_open)
-    time.days_between(trade_date, last_open) - lost < currency.delay
-  })
 }
