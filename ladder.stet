@@ -137,7 +137,7 @@ pub fn build(pair: Pair, terms: [Term], now: Moment) -> Ladder fails NoDate {
 
   claim if succeeds {
     every omission in result.omitted {
-      omission.term.is_refused_for(omission.reason, pair, result.trade_date)
+      omission.term.is_refused_for(omission.reason, pair, result.trade_date, now)
     }
   }
 
@@ -227,7 +227,7 @@ pub fn build(pair: Pair, terms: [Term], now: Moment) -> Ladder fails NoDate {
   // The lemmas below require these, and without them their proofs take a long search.
   prove pair.covers(today) and today <= standard.date
 
-  neighbors = neighbors_for(dated, pair, today, standard)
+  neighbors = neighbors_for(dated, pair, today, standard, now)
   rows = make_rows(dated, neighbors, pair, standard.date, now)
 
   prove every row in rows {
@@ -302,10 +302,7 @@ fn settle_all(
   }
 
   claim every each in result.1 { each.term.has_no_date(pair, today, spot.date) }
-  claim every each in result.1 { each.term.is_refused_for(each.reason, pair, today) }
-  claim every each in result.1 {
-    if each.reason is :closed(day) { day.marks_missed(pair, now) }
-  }
+  claim every each in result.1 { each.term.is_refused_for(each.reason, pair, today, now) }
 
   var dated = List<Dated>(), omitted = List<Omission>()
   for at, term in terms {
@@ -318,8 +315,8 @@ fn settle_all(
       any each in dated { each.term == :spot }
     }
 
-    settlement = term.settle(pair, today, spot) catch reason {
-      omitted.push(Omission { term, reason: reason_as_of(reason, pair, now) })
+    settlement = term.settle(pair, today, spot, now) catch reason {
+      omitted.push(Omission { term, reason })
       continue
     }
 
@@ -330,12 +327,14 @@ fn settle_all(
   (dated, omitted)
 }
 
-fn reason_as_of(reason: NoDate, pair: Pair, now: Moment) -> NoDate {
-  if reason is :closed(day) { :closed(day.as_of(pair, now)) } else { reason }
-}
-
 // The standard terms' dates, which are only worked out if there's a broken date to place.
-fn neighbors_for(dated: [Dated], pair: Pair, today: Date, spot: Settlement) -> List<StandardDate> {
+fn neighbors_for(
+  dated: [Dated],
+  pair: Pair,
+  today: Date,
+  spot: Settlement,
+  now: Moment,
+) -> List<StandardDate> {
   proved require pair.covers(today), today <= spot.date, pair.is_open(spot.date)
   proved require every each in dated {
     each.term.allows(pair, today, spot.date, each.settlement.date)
@@ -348,7 +347,7 @@ fn neighbors_for(dated: [Dated], pair: Pair, today: Date, spot: Settlement) -> L
 
   if not dated.any(each => each.term.is_broken()) { return [] }
 
-  neighbors = placement.standard_dates(pair, today, spot)
+  neighbors = placement.standard_dates(pair, today, spot, now)
   prove every each in dated {
     any neighbor in neighbors { neighbor.date <= each.settlement.date }
   } by {

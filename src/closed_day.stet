@@ -62,28 +62,24 @@ pub spec fn is_mark_for(mark: Cutoff?, offered: Date?, pair: Pair, now: Moment) 
   missed.left == :missed and is_earlier(missed, pair, date, now)
 }
 
-pub fn describe(pair: Pair, trade_date: Date, date: Date) -> ClosedDay {
+pub fn describe(pair: Pair, trade_date: Date, date: Date, now: Moment) -> ClosedDay {
   proved require trade_date <= date, pair.covers(date), not pair.is_open(date)
   claim result.date == date and result.has_true_closures(pair)
   claim result.offers_nearest(pair, trade_date)
+  claim result.marks_missed(pair, now)
 
   // A search only fails once it has run out of days that the calendars cover.
   calendars = pair.calendars()
   so_far = Period { first: trade_date, last: date }
+  previous = calendar.last_open_in(calendars, so_far) catch _ { none }
+  next: Date? = calendar.first_open_from(calendars, date) catch _ { none }
   ClosedDay {
     date,
     closures: calendar.closures(calendars, date, date),
-    previous: calendar.last_open_in(calendars, so_far) catch _ { none },
-    next: calendar.first_open_from(calendars, date) catch _ { none },
-  }
-}
-
-// Marks each day that's offered if it's too late to pay for it at `now`.
-pub fn ClosedDay.as_of(self, pair: Pair, now: Moment) -> ClosedDay {
-  ClosedDay {
-    ..self,
-    previous_missed: missed_on(@previous, pair, now),
-    next_missed: missed_on(@next, pair, now),
+    previous,
+    next,
+    previous_missed: missed_on(previous, pair, now),
+    next_missed: missed_on(next, pair, now),
   }
 }
 

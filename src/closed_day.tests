@@ -1,8 +1,11 @@
 import ./samples { calendar_of, day, eur_usd, example_pair, pair_of }
 
-fn reason(pair: Pair, trade_date: Str, date: Str) -> Text {
-  "{describe(pair, day(trade_date), day(date))}"
+// As it stands at the start of the trade date, when no cutoff has come.
+fn described(pair: Pair, trade_date: Str, date: Str) -> ClosedDay {
+  describe(pair, day(trade_date), day(date), day(trade_date).start_of_day())
 }
+
+fn reason(pair: Pair, trade_date: Str, date: Str) -> Text { "{described(pair, trade_date, date)}" }
 
 test "each calendar's holiday is named once: base, quote, then the others in order" {
   var pair = eur_usd(["2027-06-16"], ["2027-06-16"])
@@ -20,12 +23,12 @@ test "no holiday is named on any required calendar's weekend" {
 
 test "the trade date may be offered, but no day before it" {
   pair = example_pair("EUR/USD")
-  expect describe(pair, day("2027-03-25"), day("2027-03-29")).previous == day("2027-03-25")
-  expect describe(pair, day("2027-03-26"), day("2027-03-29")).previous is none
+  expect described(pair, "2027-03-25", "2027-03-29").previous == day("2027-03-25")
+  expect described(pair, "2027-03-26", "2027-03-29").previous is none
 }
 
 test "no day is offered past the calendars, or the year 9999" {
-  expect describe(eur_usd(), day("2028-12-01"), day("2028-12-30")).next is none
+  expect described(eur_usd(), "2028-12-01", "2028-12-30").next is none
 
   var usd = calendar_of("USD", ["9999-12-31"])
   usd.covers.last = day("9999-12-31")

@@ -119,7 +119,12 @@ pub spec fn is_in_order(listed: [StandardDate]) -> Bool {
 }
 
 // The standard terms that have a date, in order of it. Of those that share one, the first names it.
-pub fn standard_dates(pair: Pair, trade_date: Date, spot: Settlement) -> List<StandardDate> {
+pub fn standard_dates(
+  pair: Pair,
+  trade_date: Date,
+  spot: Settlement,
+  now: Moment,
+) -> List<StandardDate> {
   proved require pair.covers(trade_date), pair.is_open(spot.date)
   claim lists_standard_dates(result, pair, trade_date, spot.date) and is_in_order(result)
 
@@ -141,7 +146,7 @@ pub fn standard_dates(pair: Pair, trade_date: Date, spot: Settlement) -> List<St
       rank(found[i].term) <= rank(found[j].term)
     }
 
-    settled = term.settle(pair, trade_date, spot) catch _ { continue }
+    settled = term.settle(pair, trade_date, spot, now) catch _ { continue }
     prove every date: Date {
       if term.allows(pair, trade_date, spot.date, date) { date == settled.date }
     } by {

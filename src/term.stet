@@ -116,7 +116,8 @@ pub spec fn Term.has_true_reasons(
   }
 }
 
-pub fn Term.settle(self, pair: Pair, trade_date: Date, spot: Settlement) -> Settlement
+// No date depends on `now`. It only decides whether the days offered for a closed one are missed.
+pub fn Term.settle(self, pair: Pair, trade_date: Date, spot: Settlement, now: Moment) -> Settlement
     fails NoDate {
   proved require pair.is_open(spot.date)
   claim if succeeds { @allows(pair, trade_date, spot.date, result.date) }
@@ -125,16 +126,18 @@ pub fn Term.settle(self, pair: Pair, trade_date: Date, spot: Settlement) -> Sett
   }
 
   claim if fails and pair.covers(trade_date) { @has_no_date(pair, trade_date, spot.date) }
-  claim if fails reason and pair.covers(trade_date) { @is_refused_for(reason, pair, trade_date) }
+  claim if fails reason and pair.covers(trade_date) {
+    @is_refused_for(reason, pair, trade_date, now)
+  }
 
   match self {
-    :today => on_day(pair, trade_date, trade_date)
+    :today => on_day(pair, trade_date, trade_date, now)
     :tomorrow => following(pair.calendars(), next_day(trade_date))
     :spot => spot
     :days(count) => days_after(pair, spot.date, count)
     :weeks(count) => days_after(pair, spot.date, 7 * count)
     :months(count) => months_after(pair, spot.date, count)
-    :value_date(date) => on_day(pair, trade_date, date)
+    :value_date(date) => on_day(pair, trade_date, date, now)
     :month_end(month) => at_end_of(pair, trade_date, month)
     :imm(count) =>
       following(pair.calendars(), imm.nth_after(spot.date, count) else fail NoDate.out_of_range)

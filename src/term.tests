@@ -1,7 +1,8 @@
 import ./samples { day, eur_usd, term_of }
 
 fn date_of(pair: Pair, trade_date: Str, word: Str) -> Text {
-  "{term_of(word).settle(pair, day(trade_date), spot.settle(pair, day(trade_date))).date}"
+  today = day(trade_date)
+  "{term_of(word).settle(pair, today, spot.settle(pair, today), today.start_of_day()).date}"
 }
 
 test "a term reads back from its text, in either case" (term: Term) {

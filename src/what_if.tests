@@ -65,7 +65,7 @@ test "if spot's holidays are enough, a weekend in its delay is that of a currenc
 fn date_for(pair: Pair, term: Term, built: Ladder) -> Date? {
   if term == :spot { return spot.settle(pair, built.trade_date).date }
   same_spot = Settlement { date: built.spot_date, unadjusted: built.spot_date, moved_by: [] }
-  term.settle(pair, built.trade_date, same_spot).date catch _ { none }
+  term.settle(pair, built.trade_date, same_spot, built.as_of).date catch _ { none }
 }
 
 // Either of two holidays may be enough to move a date, so this tries every choice among those

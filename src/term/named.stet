@@ -3,8 +3,14 @@
 part of term
 
 // Whether `reason` says that the term is past just if it is, and otherwise that it's closed just if
-// its one day is known to be, with all that closes it and the nearest open days.
-pub spec fn Term.is_refused_for(self, reason: NoDate, pair: Pair, trade_date: Date) -> Bool {
+// its one day is known to be, with all that closes it and the nearest open days, marked if missed.
+pub spec fn Term.is_refused_for(
+  self,
+  reason: NoDate,
+  pair: Pair,
+  trade_date: Date,
+  now: Moment,
+) -> Bool {
   opaque
   if @is_past(pair, trade_date) { return reason == :before_trade_date }
   if @fixed_day(trade_date) is some(date) and pair.covers(date) {
@@ -12,6 +18,7 @@ pub spec fn Term.is_refused_for(self, reason: NoDate, pair: Pair, trade_date: Da
       and day.date == date
       and day.has_true_closures(pair)
       and day.offers_nearest(pair, trade_date)
+      and day.marks_missed(pair, now)
   }
 
   reason is not :before_trade_date | :closed(_)
@@ -32,7 +39,7 @@ pub spec fn Term.fixed_day(self, trade_date: Date) -> Date? {
   if self is :value_date(date) { date } else if self == :today { trade_date } else { none }
 }
 
-fn on_day(pair: Pair, trade_date: Date, date: Date) -> Settlement {
+fn on_day(pair: Pair, trade_date: Date, date: Date, now: Moment) -> Settlement {
   claim succeeds == (date >= trade_date and pair.is_open(date))
   claim if succeeds {
     result.date == date
@@ -42,12 +49,12 @@ fn on_day(pair: Pair, trade_date: Date, date: Date) -> Settlement {
   }
 
   claim if fails reason {
-    Term.value_date(date).is_refused_for(reason, pair, trade_date)
+    Term.value_date(date).is_refused_for(reason, pair, trade_date, now)
   }
 
   if date < trade_date { fail NoDate.before_trade_date }
   if not can_settle(pair.calendars(), date) {
-    fail NoDate.closed(closed_day.describe(pair, trade_date, date))
+    fail NoDate.closed(closed_day.describe(pair, trade_date, date, now))
   }
 
   Settlement { date, unadjusted: date, moved_by: [] }
@@ -81,7 +88,9 @@ fn at_end_of(pair: Pair, trade_date: Date, month: YearMonth) -> Settlement {
   }
 
   claim if fails reason and pair.covers(trade_date) {
-    Term.month_end(month).is_refused_for(reason, pair, trade_date)
+    every now: Moment {
+      Term.month_end(month).is_refused_for(reason, pair, trade_date, now)
+    }
   }
 
   calendars = pair.calendars()
