@@ -16,6 +16,8 @@ import ./src/spot { could_be_spot, has_spot_reasons, is_spot }
 import ./src/term
 import ./src/trade_date { is_trade_date, rollover_of }
 
+part src/ladder_rules
+
 // What a ladder is built from.
 pub type Calendar = calendar.Calendar
 pub type Count = dates.Count
@@ -54,25 +56,6 @@ pub data Row {
   placement: Placement? = none,
 }
 
-// Whether the row has one approaching cutoff if a warning is due, and none otherwise.
-pub spec fn Row.warns_when_due(self, pair: Pair, now: Moment) -> Bool {
-  opaque
-  is_due = is_warning_due(pair, @settlement.date, now)
-  later = @later_warning else return (@cutoff.left is :approaching(_)) == is_due
-  is_due
-    and @cutoff.left is :ample(_)
-    and later.left is :approaching(_)
-    and is_later(later, pair, @settlement.date, now)
-}
-
-// Whether the row has a true placement if it's for a broken date, and none otherwise.
-pub spec fn Row.is_placed_rightly(self, pair: Pair, trade_date: Date, spot: Date) -> Bool {
-  opaque
-  found = @placement else return @term is not :value_date(_) | :month_end(_) | :imm(_)
-  @term is :value_date(_) | :month_end(_) | :imm(_)
-    and found.is_true_of(@settlement.date, pair, trade_date, spot)
-}
-
 // A term that was asked for, but has no settlement date.
 pub data Omission { term: Term, reason: NoDate }
 
@@ -102,121 +85,28 @@ pub fn build(pair: Pair, terms: [Term], now: Moment) -> Ladder fails NoDate {
   claim never panics
   claim terminates
 
-  // No ladder has a time that can't be printed, whatever the calendars cover.
+  // It's refused if its time can't be printed, and otherwise only for want of a spot date.
   claim if not is_on_a_date(now) { fails :out_of_range }
+  claim if fails and is_on_a_date(now) { has_no_spot(pair, now) }
 
-  // Otherwise it only fails if they don't cover the trade date, or have no day that could be spot.
-  claim if fails and is_on_a_date(now) {
-    every today: Date {
-      if is_trade_date(pair, now, today) and rollover_of(pair, today) is not none {
-        not pair.covers(today) or every day: Date { not could_be_spot(pair, today, day) }
-      }
-    }
-  }
+  // The dates. Rules are numbered as in NOTES.md.
+  claim if succeeds { result.is_current(pair, now) }
+  claim if succeeds { result.has_each_term_once(terms) }
+  claim if succeeds { is_spot(pair, result.trade_date, result.spot_date) }  // Rule 4
+  claim if succeeds { result.follows_conventions(pair) }                    // Rules 1, 2, 6 and 7
+  claim if succeeds { result.guesses_no_day(pair) }                         // Rule 1
+  claim if succeeds { result.settles_nothing_early() }                      // Rule 5
+  claim if succeeds { result.counts_days_truly() }                          // Rule 3
+  claim if succeeds { result.places_broken_dates(pair) }                    // Rule 12
 
-  // Spot and each term that's asked for appear once, and nothing else does.
-  claim if succeeds {
-    every term: Term {
-      result.rows.count(row => row.term == term) + result.omitted.count(each => each.term == term)
-        == if term == :spot or terms.has(term) { 1 } else { 0 }
-    }
-  }
+  // The reasons.
+  claim if succeeds { result.explains_rows(pair) }            // Part of rule 8
+  claim if succeeds { result.explains_omissions(pair, now) }  // Rule 11
 
-  claim if succeeds {
-    any row in result.rows { row.term == :spot }
-  }
-
-  // A term is only omitted if the rules give it no date.
-  claim if succeeds {
-    every omission in result.omitted {
-      every day: Date {
-        not omission.term.allows(pair, result.trade_date, result.spot_date, day)
-      }
-    }
-  }
-
-  claim if succeeds {
-    every omission in result.omitted {
-      omission.term.is_refused_for(omission.reason, pair, result.trade_date, now)
-    }
-  }
-
-  // No day is offered after its cutoff without saying so.
-  claim if succeeds {
-    every omission in result.omitted {
-      if omission.reason is :closed(day) { day.marks_missed(pair, now) }
-    }
-  }
-
-  claim if succeeds {
-    result.pair == pair.name()
-      and result.as_of == now
-      and is_trade_date(pair, now, result.trade_date)
-      and rollover_of(pair, result.trade_date) == result.rolls_at
-  }
-
-  // A ladder is never out of date when it's made.
-  claim if succeeds { now < result.rolls_at }
-  claim if succeeds { is_spot(pair, result.trade_date, result.spot_date) }
-  claim if succeeds { counts_add_up(result.rows) }
-  claim if succeeds {
-    every row in result.rows {
-      row.term.allows(pair, result.trade_date, result.spot_date, row.settlement.date)
-        and row.days_from_spot == days_between(result.spot_date, row.settlement.date)
-        and is_binding(row.cutoff, pair, row.settlement.date, now)
-        and is_earlier(row.cutoff, pair, row.settlement.date, now)
-    }
-  }
-
-  claim if succeeds {
-    every row in result.rows {
-      row.term.has_true_reasons(row.settlement, pair, result.trade_date, result.spot_date)
-    }
-  }
-
-  // A term in months only names holidays of spot's month if `end_of_month` changed its date.
-  claim if succeeds {
-    every row in result.rows {
-      not row.term.blames_spot_needlessly(row.settlement, pair, result.trade_date, result.spot_date)
-    }
-  }
-
-  claim if succeeds {
-    every row in result.rows { row.warns_when_due(pair, now) }
-  }
-
-  claim if succeeds {
-    every row in result.rows {
-      row.is_placed_rightly(pair, result.trade_date, result.spot_date)
-    }
-  }
-
-  // Whatever the conventions, no date is in the past, and every forward runs for at least a day.
-  claim if succeeds {
-    every row in result.rows {
-      row.settlement.date >= result.trade_date
-        and (if row.term.is_forward() { row.days_from_spot > 0 })
-    }
-  }
-
-  // Nothing is guessed: the calendars cover every day from the trade date to each date.
-  claim if succeeds {
-    every row in result.rows {
-      every day: Date {
-        if result.trade_date <= day <= row.settlement.date { pair.covers(day) }
-      }
-    }
-  }
-
-  claim if succeeds {
-    (result.same_day is not none) == pair.is_open(result.trade_date)
-  }
-
-  claim if succeeds and result.same_day is some(cutoffs) {
-    is_binding(cutoffs[0], pair, result.trade_date, now)
-      and is_earlier(cutoffs[0], pair, result.trade_date, now)
-      and is_later(cutoffs[1], pair, result.trade_date, now)
-  }
+  // The cutoffs.
+  claim if succeeds { result.counts_down_to_earlier_cutoffs(pair, now) }  // Rule 9
+  claim if succeeds { result.has_same_day_cutoffs(pair, now) }            // Rule 9
+  claim if succeeds { result.warns_when_due(pair, now) }                  // Rule 10
 
   dates.check_range(now)
   today = trade_date.at(pair, now)
@@ -366,19 +256,6 @@ spec fn can_place(dated: [Dated], neighbors: [StandardDate]) -> Bool {
   }
 }
 
-// Whether the rows are in order, each counts the days from the one above, and the counts add up to
-// the days from the first row to the last.
-pub spec fn counts_add_up(rows: [Row]) -> Bool {
-  last = rows.last() else return true
-  rows.sum(row => row.days_from_previous)
-      == days_between(rows[0].settlement.date, last.settlement.date)
-    and every i in 1..rows.size {
-      0 <= rows[i].days_from_previous
-        and rows[i].days_from_previous
-          == days_between(rows[i - 1].settlement.date, rows[i].settlement.date)
-    }
-}
-
 fn make_rows(
   dated: [Dated],
   neighbors: [StandardDate],
@@ -398,7 +275,6 @@ fn make_rows(
   }
 
   claim every i, row in result { is_row_for(row, dated[i], spot_date) }
-  claim every row in result { is_binding(row.cutoff, pair, row.settlement.date, now) }
   claim every row in result { is_earlier(row.cutoff, pair, row.settlement.date, now) }
   claim every row in result { row.warns_when_due(pair, now) }
   claim every row in result, today: Date {

@@ -14,18 +14,6 @@ pub fn TimeLeft.duration(self) -> Duration? {
   }
 }
 
-// Whether `cutoff` gives the time until the first of the pair's two cutoffs on `date`, and no time
-// at all once either has come.
-pub spec fn is_binding(cutoff: Cutoff, pair: Pair, date: Date, now: Moment) -> Bool {
-  base = pair.base.cutoff.on(date)
-  quote = pair.quote.cutoff.on(date)
-  match cutoff.left {
-    :ample(left) | :approaching(left) =>
-      now < base and now < quote and left == min(base, quote) - now
-    :missed => now >= base or now >= quote
-  }
-}
-
 // Whether `cutoff` is this currency's on `date`, and warns just when the currency's settings ask.
 pub spec fn is_cutoff_of(cutoff: Cutoff, currency: Currency, date: Date, now: Moment) -> Bool {
   cutoff.currency == currency.calendar.name
@@ -50,6 +38,18 @@ pub spec fn is_base_first(pair: Pair, date: Date) -> Bool {
   pair.base.cutoff.on(date) <= pair.quote.cutoff.on(date)
 }
 
+// Whether `cutoff` gives the time until the first of the pair's two cutoffs on `date`, and no time
+// at all once either has come. This follows from `is_earlier`, so only `ladder.build` claims it.
+pub spec fn is_binding(cutoff: Cutoff, pair: Pair, date: Date, now: Moment) -> Bool {
+  base = pair.base.cutoff.on(date)
+  quote = pair.quote.cutoff.on(date)
+  match cutoff.left {
+    :ample(left) | :approaching(left) =>
+      now < base and now < quote and left == min(base, quote) - now
+    :missed => now >= base or now >= quote
+  }
+}
+
 // Whether there's still time to pay for `date`, and either currency's warning has begun.
 pub spec fn is_warning_due(pair: Pair, date: Date, now: Moment) -> Bool {
   base = pair.base.cutoff.on(date) - now
@@ -60,7 +60,6 @@ pub spec fn is_warning_due(pair: Pair, date: Date, now: Moment) -> Bool {
 // Both currencies' cutoffs on `date`, the earlier first. The calendars in `also_open` have none,
 // since nothing is paid in them.
 pub fn on(pair: Pair, date: Date, now: Moment) -> [Cutoff; 2] {
-  claim is_binding(result[0], pair, date, now)
   claim is_earlier(result[0], pair, date, now) and is_later(result[1], pair, date, now)
 
   base = for_currency(pair.base, date, now)
