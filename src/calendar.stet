@@ -189,6 +189,14 @@ pub spec fn accounts_for(shown: [Closure], calendars: [Calendar], date: Date) ->
   }
 }
 
+pub proof fn joining_keeps_accounts(first: [Closure], second: [Closure], calendars: [Calendar]) {
+  claim every day: Date {
+    if accounts_for(first, calendars, day) or accounts_for(second, calendars, day) {
+      accounts_for(first + second, calendars, day)
+    }
+  }
+}
+
 pub fn Calendar.closure(self, date: Date) -> Closure? {
   claim (result is not none) == (is_weekend_day(self, date) or @holidays.has(date))
   claim if result is some(closure) { closure.date == date and is_closure_of(closure, self) }

@@ -63,14 +63,18 @@ fn Search.reasons(self, pair: Pair) -> List<Closure> {
   claim every closure in result { held_up_spot(closure, pair, @trade_date, @spot) }
 
   calendars = pair.calendars()
-  shown = @closures_in_last_delay(pair, calendars) + closures(calendars, @ready, @spot)
+  in_delay = @closures_in_last_delay(pair, calendars)
+  rolled_over = closures(calendars, @ready, @spot)
+  prove every closure in in_delay { held_up_spot(closure, pair, @trade_date, @spot) }
+  prove every closure in rolled_over { held_up_spot(closure, pair, @trade_date, @spot) }
+  shown = in_delay + rolled_over
 
   // The row just says `weekend`, so any one stands for them all.
   if shown.any(closure => closure.holiday is none) { return shown }
   if are_enough(shown, pair, @trade_date, @spot) { return shown }
 
   // A holiday was left out as idle because of another calendar's weekend, which has to be shown.
-  (shown + @weekends_passed(calendars)).sorted_by(closure => closure.date)
+  (shown + @weekends_passed(pair)).sorted_by(closure => closure.date)
 }
 
 // Only the currency that's ready last holds up spot. In a tie, one currency's holidays made no
@@ -122,7 +126,12 @@ fn are_enough(holidays: [Closure], pair: Pair, trade_date: Date, spot: Date) -> 
 }
 
 // The weekends that either delay skipped before spot's plain date, and all from then to spot.
-fn Search.weekends_passed(self, calendars: [Calendar]) -> List<Closure> {
+fn Search.weekends_passed(self, pair: Pair) -> List<Closure> {
+  proved require @is_true_of(pair)
+  claim every closure in result { held_up_spot(closure, pair, @trade_date, @spot) }
+
   early = (@base.skipped + @quote.skipped).filter(closure => closure.date < @unadjusted)
-  (early + closures(calendars, @unadjusted, @spot)).filter(closure => closure.holiday is none)
+  (early + closures(pair.calendars(), @unadjusted, @spot)).filter(
+    closure => closure.holiday is none
+  )
 }

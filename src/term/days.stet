@@ -77,6 +77,25 @@ fn days_after(pair: Pair, spot: Date, days: Int) -> Settlement {
   rolled = following(calendars, unadjusted)
   since_spot = closures(calendars, spot, previous_day(unadjusted))
     .filter(closure => closure.holiday is not none)
+  prove every closure in since_spot {
+    is_real(closure, calendars) and spot < closure.date < unadjusted and closure.holiday is not none
+  }
+
+  prove every day: Date {
+    if spot < day < unadjusted and not is_weekend_day_in(calendars, day) {
+      accounts_for(since_spot, calendars, day)
+    }
+  }
+
+  prove every closure in rolled.moved_by {
+    is_real(closure, calendars) and unadjusted <= closure.date < rolled.date
+  }
+
+  prove every day: Date {
+    if unadjusted <= day < rolled.date { accounts_for(rolled.moved_by, calendars, day) }
+  }
+
+  proof calendar.joining_keeps_accounts(since_spot, rolled.moved_by, calendars)
   Settlement { ..rolled, moved_by: since_spot + rolled.moved_by }
 }
 

@@ -45,15 +45,15 @@ fn explain_month_end(pair: Pair, spot: Date, last: Settlement) -> Settlement {
   proved require pair.is_open(spot), pair.is_open(last.date), pair.covers(last.unadjusted)
   proved require last.month_rule == :month_end, last.lists_rest_of_month(pair.required())
   claim succeeds and result.date == last.date and result.unadjusted == last.unadjusted
-  claim succeeds and result.month_rule == :month_end
-  claim succeeds and lists_month_end_closures(result, pair, spot)
+  claim if succeeds { result.month_rule == :month_end }
+  claim if succeeds { lists_month_end_closures(result, pair, spot) }
 
   calendars = pair.calendars()
   after_spot = closures(calendars, spot, spot.year_month().last_day())
   spot_needed_holiday = after_spot.any(closure => closure.holiday is not none)
   prove spot_needed_holiday == has_holiday_after(pair, spot)
 
-  if rolls_there_anyway(last, calendars, pair.month_roll) {
+  if rolls_there_anyway(last, pair, calendars) {
     // Spot's holiday changed nothing, so it mustn't be named. The roll's closures take its place.
     if spot_needed_holiday { return with_roll_closures(last, calendars) }
 
@@ -62,18 +62,39 @@ fn explain_month_end(pair: Pair, spot: Date, last: Settlement) -> Settlement {
     if weekdays_left_in_month(calendars, last.unadjusted) <= 1 { return last }
   }
 
+  prove every closure in after_spot { is_later_in_month(spot, closure.date) }
+  prove every closure in last.moved_by {
+    is_real(closure, calendars) and is_later_in_month(last.date, closure.date)
+  }
+
+  prove every day: Date {
+    if is_later_in_month(spot, day) { accounts_for(after_spot, calendars, day) }
+  }
+
+  prove every day: Date {
+    if is_later_in_month(last.date, day) { accounts_for(last.moved_by, calendars, day) }
+  }
+
+  proof calendar.joining_keeps_accounts(after_spot, last.moved_by, calendars)
   found = Settlement { ..last, moved_by: after_spot + last.moved_by }
   prove lists_rest_of_both_months(found, calendars, spot)
   found
 }
 
-fn rolls_there_anyway(last: Settlement, calendars: [Calendar], month_roll: Roll) -> Bool {
-  if last.date < last.unadjusted { return month_roll == :modified_following }
+fn rolls_there_anyway(last: Settlement, pair: Pair, calendars: [Calendar]) -> Bool {
+  proved require identical(calendars, pair.required())
+  proved require pair.is_open(last.date), pair.covers(last.unadjusted)
+  claim succeeds and result == is_same_by_roll(last, pair)
+
+  if last.date < last.unadjusted { return pair.month_roll == :modified_following }
   calendar.first_open_from(calendars, last.unadjusted) == last.date
 }
 
 // A roll that turns back lists the rest of the month, as `last` does already.
 fn with_roll_closures(last: Settlement, calendars: [Calendar]) -> Settlement {
+  proved require calendar.all_open(calendars, last.date), last.lists_rest_of_month(calendars)
+  claim result.lists_roll(calendars)
+
   if last.date < last.unadjusted { return last }
   Settlement { ..last, moved_by: closures(calendars, last.unadjusted, last.date) }
 }
