@@ -189,6 +189,14 @@ pub spec fn accounts_for(shown: [Closure], calendars: [Calendar], date: Date) ->
   }
 }
 
+// Whether `shown` has every closure on the chosen days, and nothing else.
+pub spec fn lists(shown: [Closure], calendars: [Calendar], is_chosen: fn(Date) -> Bool) -> Bool {
+  (every closure in shown { is_real(closure, calendars) and is_chosen(closure.date) })
+    and every day: Date {
+      if is_chosen(day) { accounts_for(shown, calendars, day) }
+    }
+}
+
 pub proof fn joining_keeps_accounts(first: [Closure], second: [Closure], calendars: [Calendar]) {
   claim every day: Date {
     if accounts_for(first, calendars, day) or accounts_for(second, calendars, day) {

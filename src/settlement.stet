@@ -1,8 +1,7 @@
 // A settlement date with the reasons for it, and the conventions that move one off a closed day.
 import time { Date }
 import ./calendar {
-  Calendar, Closure, Period, accounts_for, all_know, all_open, closures, is_first_open,
-  is_last_open, is_real,
+  Calendar, Closure, Period, all_know, all_open, closures, is_first_open, is_last_open, lists,
 }
 import ./dates { is_later_in_month, month_number }
 import ./no_date { NoDate }
@@ -23,24 +22,16 @@ pub table MonthRule | label: Str {
 // How many days longer the term is than by the plain calendar. It's negative if it's shorter.
 pub fn Settlement.odd_days(self) -> Int { time.days_between(@unadjusted, @date) }
 
-// Whether `moved_by` has every closure on the chosen days, and nothing else.
-pub spec fn Settlement.lists(self, calendars: [Calendar], is_chosen: fn(Date) -> Bool) -> Bool {
-  (every closure in @moved_by { is_real(closure, calendars) and is_chosen(closure.date) })
-    and every day: Date {
-      if is_chosen(day) { accounts_for(@moved_by, calendars, day) }
-    }
-}
-
 // The days that a date was rolled forward over.
 pub spec fn Settlement.lists_days_passed(self, calendars: [Calendar]) -> Bool {
   opaque
-  @lists(calendars, day => @unadjusted <= day < @date)
+  lists(@moved_by, calendars, day => @unadjusted <= day < @date)
 }
 
 // The days whose being closed made a date the last open one of its month.
 pub spec fn Settlement.lists_rest_of_month(self, calendars: [Calendar]) -> Bool {
   opaque
-  @lists(calendars, day => is_later_in_month(@date, day))
+  lists(@moved_by, calendars, day => is_later_in_month(@date, day))
 }
 
 // Whether the month rule and the closures are those of a date that just rolled, forward or back.

@@ -2,13 +2,11 @@
 // terms share. Each kind has a part in term/, where its rules are beside its code.
 import time { Date, YearMonth }
 import ./calendar {
-  Calendar, Period, accounts_for, can_settle, closures, is_any_weekend, is_last_open, is_real,
-  is_weekend_day_in,
+  Calendar, Closure, Period, can_settle, closures, is_any_weekend, is_last_open, is_weekend_day_in,
+  lists,
 }
 import ./closed_day { ClosedDay }
-import ./dates {
-  Count, add_days, add_months, is_later_in_month, month_number, next_day, previous_day,
-}
+import ./dates { Count, add_days, add_months, is_later_in_month, month_number, next_day }
 import ./imm
 import ./no_date { NoDate }
 import ./pair { Pair, Roll }

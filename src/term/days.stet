@@ -30,25 +30,19 @@ pub spec fn has_day_term_reasons(found: Settlement, pair: Pair, spot: Date) -> B
     and lists_holidays_since_spot(found, pair.required(), spot)
 }
 
-// Whether `moved_by` has the holidays between spot and the plain date, every closure from then to
-// the date, and nothing else.
+// The days from the plain date to the date, and those since spot that only a holiday could close.
 pub spec fn lists_holidays_since_spot(
   found: Settlement,
   calendars: [Calendar],
   spot: Date,
 ) -> Bool {
   opaque
-  (every closure in found.moved_by {
-    is_real(closure, calendars)
-      and spot < closure.date < found.date
-      and (closure.date >= found.unadjusted or closure.holiday is not none)
-  })
-    and every day: Date {
-      if spot < day < found.date
-          and (day >= found.unadjusted or not is_weekend_day_in(calendars, day)) {
-        accounts_for(found.moved_by, calendars, day)
-      }
-    }
+  lists(
+    found.moved_by,
+    calendars,
+    day => spot < day < found.date
+      and (day >= found.unadjusted or not is_weekend_day_in(calendars, day)),
+  )
 }
 
 fn days_after(pair: Pair, spot: Date, days: Int) -> Settlement {
@@ -74,29 +68,24 @@ fn days_after(pair: Pair, spot: Date, days: Int) -> Settlement {
   if in_month.date > spot { return in_month }
 
   // A forward can't settle on spot, so this one has to leave its month after all.
-  rolled = following(calendars, unadjusted)
-  since_spot = closures(calendars, spot, previous_day(unadjusted))
-    .filter(closure => closure.holiday is not none)
-  prove every closure in since_spot {
-    is_real(closure, calendars) and spot < closure.date < unadjusted and closure.holiday is not none
-  }
+  with_holidays_since_spot(following(calendars, unadjusted), calendars, spot)
+}
 
-  prove every day: Date {
-    if spot < day < unadjusted and not is_weekend_day_in(calendars, day) {
-      accounts_for(since_spot, calendars, day)
-    }
-  }
+fn with_holidays_since_spot(rolled: Settlement, calendars: [Calendar], spot: Date) -> Settlement {
+  proved require spot < rolled.unadjusted <= rolled.date, rolled.lists_days_passed(calendars)
+  claim identical(result, Settlement { ..rolled, moved_by: result.moved_by })
+  claim lists_holidays_since_spot(result, calendars, spot)
 
-  prove every closure in rolled.moved_by {
-    is_real(closure, calendars) and unadjusted <= closure.date < rolled.date
-  }
-
-  prove every day: Date {
-    if unadjusted <= day < rolled.date { accounts_for(rolled.moved_by, calendars, day) }
-  }
-
-  proof calendar.joining_keeps_accounts(since_spot, rolled.moved_by, calendars)
-  Settlement { ..rolled, moved_by: since_spot + rolled.moved_by }
+  plain = rolled.unadjusted
+  holidays = closures(calendars, spot, plain)
+    .filter(closure => spot < closure.date < plain and closure.holiday is not none)
+  prove lists(
+    holidays,
+    calendars,
+    day => spot < day < plain and not is_weekend_day_in(calendars, day),
+  )
+  proof calendar.joining_keeps_accounts(holidays, rolled.moved_by, calendars)
+  Settlement { ..rolled, moved_by: holidays + rolled.moved_by }
 }
 
 // Whatever `day_roll` says, a term in days or weeks takes the first open day from its plain date if

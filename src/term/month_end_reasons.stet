@@ -19,7 +19,11 @@ pub spec fn lists_rest_of_both_months(
   spot: Date,
 ) -> Bool {
   opaque
-  found.lists(calendars, day => is_later_in_month(spot, day) or is_later_in_month(found.date, day))
+  lists(
+    found.moved_by,
+    calendars,
+    day => is_later_in_month(spot, day) or is_later_in_month(found.date, day),
+  )
 }
 
 // Whether a holiday closes a later day of spot's month that's nobody's weekend.
@@ -62,23 +66,7 @@ fn explain_month_end(pair: Pair, spot: Date, last: Settlement) -> Settlement {
     if weekdays_left_in_month(calendars, last.unadjusted) <= 1 { return last }
   }
 
-  prove every closure in after_spot { is_later_in_month(spot, closure.date) }
-  prove every closure in last.moved_by {
-    is_real(closure, calendars) and is_later_in_month(last.date, closure.date)
-  }
-
-  prove every day: Date {
-    if is_later_in_month(spot, day) { accounts_for(after_spot, calendars, day) }
-  }
-
-  prove every day: Date {
-    if is_later_in_month(last.date, day) { accounts_for(last.moved_by, calendars, day) }
-  }
-
-  proof calendar.joining_keeps_accounts(after_spot, last.moved_by, calendars)
-  found = Settlement { ..last, moved_by: after_spot + last.moved_by }
-  prove lists_rest_of_both_months(found, calendars, spot)
-  found
+  with_spot_closures(last, calendars, spot, after_spot)
 }
 
 fn rolls_there_anyway(last: Settlement, pair: Pair, calendars: [Calendar]) -> Bool {
@@ -97,6 +85,21 @@ fn with_roll_closures(last: Settlement, calendars: [Calendar]) -> Settlement {
 
   if last.date < last.unadjusted { return last }
   Settlement { ..last, moved_by: closures(calendars, last.unadjusted, last.date) }
+}
+
+fn with_spot_closures(
+  last: Settlement,
+  calendars: [Calendar],
+  spot: Date,
+  take after_spot: List<Closure>,
+) -> Settlement {
+  proved require last.lists_rest_of_month(calendars)
+  proved require lists(after_spot, calendars, day => is_later_in_month(spot, day))
+  claim identical(result, Settlement { ..last, moved_by: result.moved_by })
+  claim lists_rest_of_both_months(result, calendars, spot)
+
+  proof calendar.joining_keeps_accounts(after_spot, last.moved_by, calendars)
+  Settlement { ..last, moved_by: after_spot + last.moved_by }
 }
 
 // How many days of its month, from `date` on, are nobody's weekend.
