@@ -18,27 +18,39 @@ None.
 12. A date is placed by the nearest standard terms, on the dates that they get when I ask for them, whatever else I ask for.
 
 ## Other rules
-- Nothing is guessed outside `covers`, not even a weekend. So a term only takes its month's last open day if the calendars cover that month to its end.
+
+### Trade dates and cutoffs
 - On the stroke of a rollover it's the next trade date, and on the stroke of a cutoff it's missed.
 - A holiday can be a trade date. A day that's the weekend for both currencies can't, so a deal after Friday's rollover is Monday's.
-- No trade date is before 0000-01-01. A deal early on that day gets it as its trade date, even if its rollover would give the day before.
-- "Same day" means the trade date, so after the rollover it counts down to the next trade date's cutoffs.
+- A time outside the years 0 to 9999 in UTC is refused with "it needs a date outside the years 0 to 9999", whatever the calendars cover. A deal early on 0000-01-01 gets that trade date, even if its rollover would give the day before.
 - A cutoff or rollover time that a change of the clocks skips or repeats takes its earlier reading.
 - Time left is rounded down when it's printed.
-- Calendars in `also_open` apply to every term, including TOD and TOM, but their cutoffs don't count. Naming one of the pair's own currencies there changes nothing.
-- If the target month is too short for spot's day, the term ends on that month's last day, which isn't counted as odd.
-- `end_of_month` applies under either `month_roll`.
-- For spot, ODD is measured from the trade date plus the longer delay, in plain days.
-- A row shows the holidays on the days that its date was moved past. One on any of the pair's calendars' weekends is shown as the weekend, except that spot's row may name one that lengthened its own currency's delay. If either of two holidays would have been enough, both may be shown.
-- Under `end_of_month`, if spot needed a holiday to be its month's last open day and the term has the same date with the setting off, its row says `month end` and then just what it would show with the setting off. That may be nothing, if it's on its plain date.
-- Any other row under `end_of_month` shows the closed days after its date in its month, and none that it passed on the way. It shows those after spot in spot's month too, unless weekends alone leave the term at most one day of its month to roll to and `month_roll` gives the same date.
+
+### Terms and rows
+- Nothing is guessed outside `covers`, not even a weekend. So a term that has to take its month's last open day has no date unless that month has one, and is covered to its end.
+- If the target month is too short for spot's day, a term's plain date is that month's last day. Spot's plain date is the trade date plus the longer delay, in plain days.
+- The forwards of rule 5 are IMM dates and terms in days, weeks or months. A value date or a month may settle from the trade date on, even once that day's cutoff is missed.
+- IMM dates are counted by their Wednesdays, so a closed one before spot isn't `IMM1`, even if it would roll to spot.
+- 12M is the same term as 1Y, 1D as SN and IMM01 as IMM1, and each prints as the latter.
+- Different terms that settle on one day each have a row. They're in order of their plain dates, and then as they were asked for.
+- A standard term with no date places nothing. If several share a date, SPOT is named if it's among them, and otherwise the first in the default ladder's order. Both counts run from the earlier term, and past the last one a place reads as `day 158 after 1Y`.
+
+### MOVED BY
+- A row shows the closed days that its date was rolled forward over. One that says `kept in month` or `month end` shows those after its date in its month instead, and none that it passed on the way. If either of two holidays would have been enough, both may be shown.
+- A holiday on any of the pair's calendars' weekends is shown as the weekend, except that spot's row may name one that lengthened its own currency's delay. A holiday has its year if that isn't the date's.
+- A term that leaves its month in spite of `day_roll`, because it can't turn back onto spot, also shows the holidays between spot and its plain date.
+- A row under `end_of_month` also shows the closed days after spot in spot's month. There are two exceptions, both for a term that `month_roll` alone gives the same date:
+  - If spot needed a holiday to end its month, the row says `month end` and then just the closed days that it would show with the setting off, which may be none.
+  - Otherwise it leaves out spot's weekend if weekends alone leave the term at most one day of its month to roll to.
 - The holidays that moved spot are shown on spot's row only, and of those in the delay, just the ones of the currency that was ready last. One that lengthened a delay without keeping spot off any day isn't shown.
 - Spot's row says `weekend` for one that lengthened the delay of the currency that was ready last, or closed a day between then and spot. It also says so whenever the holidays that it shows aren't enough by themselves to put spot there, whichever of the pair's calendars has the weekend.
-- Spot is always in the ladder. A term that's asked for twice appears once, 12M prints as 1Y, and 1D as SN.
-- An IMM date is a forward. A value date or a month isn't, and may settle from the trade date on, even once that day's cutoff is missed.
-- IMM dates are counted by their Wednesdays, so a closed one before spot isn't `IMM1`, even if it would roll to spot. Their number is read like any term's count, so `IMM01` prints as IMM1.
-- A value date and another term that settle on the same day each have a row. Rows that share a date are in order of their plain dates.
-- A term with no date is listed below the table with the first reason that applies, and the command still exits with 0. Being before the trade date comes first, then a day that isn't covered or is out of range or a month with no open day, and then a closed value date or TOD.
-- The library refuses a time outside the years 0 to 9999 in UTC, whatever the calendars cover, with "it needs a date outside the years 0 to 9999".
-- A mistake anywhere in the desk's file refuses all of it. That includes an unknown field, a repeated name, date or weekend day, a holiday outside `covers` and a weekend of seven days.
-- A pair has to be named exactly as the desk's file has it. Terms may be in either case.
+
+### Terms with no date
+- The first reason that applies is given. Being before the trade date comes first, then a day that isn't covered or is out of range or a month with no open day, and then a closed value date or TOD.
+- An earlier date or month is said to be before the trade date, and so is the trade date's own month if it's known to have no open day left.
+- A side of a closed day offers `none` if it has no open day that's covered and on or after the trade date. An offered day never says SOON.
+
+### The desk's file
+- A mistake anywhere in the file refuses all of it. That includes an unknown field, a repeated name, date or weekend day, a holiday outside `covers` and a weekend of seven days.
+- Naming one of the pair's own currencies in `also_open` changes nothing.
+- A pair has to be asked for exactly as the file names it.
