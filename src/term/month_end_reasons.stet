@@ -98,7 +98,6 @@ fn with_spot_closures(
   claim identical(result, Settlement { ..last, moved_by: result.moved_by })
   claim lists_rest_of_both_months(result, calendars, spot)
 
-  proof calendar.joining_keeps_accounts(after_spot, last.moved_by, calendars)
   Settlement { ..last, moved_by: after_spot + last.moved_by }
 }
 
