@@ -48,17 +48,14 @@ fn months_after(pair: Pair, spot: Date, count: Count) -> Settlement {
     }
   }
 
+  calendars = pair.calendars()
   unadjusted = add_months(spot, count)
-  if pair.end_of_month and settlement.ends_month(pair.calendars(), spot) {
-    return explain_month_end(pair, spot, settlement.month_end(pair.calendars(), unadjusted))
+  if pair.end_of_month and settlement.ends_month(calendars, spot) {
+    return explain_month_end(pair, spot, settlement.month_end(calendars, unadjusted))
   }
 
-  by_month_roll(pair, unadjusted)
-}
-
-fn by_month_roll(pair: Pair, unadjusted: Date) -> Settlement {
   match pair.month_roll {
-    :following => following(pair.calendars(), unadjusted)
-    :modified_following => settlement.modified_following(pair.calendars(), unadjusted)
+    :following => following(calendars, unadjusted)
+    :modified_following => settlement.modified_following(calendars, unadjusted)
   }
 }
