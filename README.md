@@ -124,7 +124,7 @@ The broken dates are the terms `:value_date(date)`, `:month_end(month)` and `:im
 
 - **The dates follow the rules above.** That goes for the trade date, spot and every term. Each settlement date is covered and open in all the pair's calendars, and none is before the trade date. A term in months stays in its month when the conventions demand it. Each term that you ask for appears once, and only goes without a date if the rules give it none.
 - **The counts are right.** The rows are in order of date, DAYS, STEP and ODD are the true distances, and the steps add up to the whole span. A broken date is placed by the nearest standard terms.
-- **The reasons are real.** Every holiday and weekend in a row closed a real day, and every row but spot's has all the holidays that the rules in [NOTES.md](NOTES.md) call for, and no others. The days offered for a closed one are the nearest that you could get, and are marked just when a cutoff has passed.
+- **The reasons are real.** Every holiday and weekend in a row is in the pair's calendars, and every row but spot's has all the holidays that the rules in [NOTES.md](NOTES.md) call for, and no others. The days offered for a closed one are the nearest that you could get, and are marked just when a cutoff has passed.
 - **The time left runs to the earlier cutoff,** and there's none once either has come. Until then, a row warns just when either currency's warning has begun.
 - **Nothing panics** while a desk's file is parsed, or a ladder is built or laid out, and building always ends. A ladder is only refused if the calendars don't cover the trade date and spot, or it needs a date outside the years 0 to 9999.
 

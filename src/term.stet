@@ -1,5 +1,5 @@
 // Terms such as TOM, 1W and 3M, and the date on which each one settles. This file has what all
-// terms share. Each kind has a part in term/, where its rules are beside its code.
+// terms share. The parts in term/ have the longer rules, each beside the code that keeps it.
 import time { Date, YearMonth }
 import ./calendar {
   Calendar, Closure, Period, can_settle, closures, is_any_weekend, is_last_open, is_weekend_day_in,
